@@ -1,0 +1,24 @@
+# Notes
+
+## Open questions about the spec
+- **Is a total's weight a count of ways, or a share of them?** A bare count always grows with the
+  total, so even readers who agreed on everything would be told that the ceiling is likeliest. The
+  spec says that a large overlap means few are left, so the weight is the ways that give this overlap
+  out of all the ways that the readers could have made as many finds. Before the marks are seen,
+  every total up to the ceiling is equally likely.
+- **Can one line hold two errors?** Marks give only a page and a line, so nothing could say which of
+  two errors another reader saw. A line counts as one error, however often it's marked.
+- **Is the ceiling for a chapter or for the book?** Chapters pass one by one, so it's for each
+  chapter. It limits the chapter's own errors, found or not, and leaves out the planted ones.
+- **What form does the editor's standard take?** It's taken as "a chance of at least P% that at most
+  K errors remain". A chance of exactly P% meets it.
+
+## Rules that must always hold
+1. An error counts once, however many readers marked it, and no marked error goes uncounted.
+2. A planted error never counts as one of the book's own.
+3. No chance goes to a total below the number already found, or above the ceiling.
+4. The odds are exact: each total's chance is in proportion to its share of the ways, and the chances
+   add up to 1.
+5. A chapter passes only when its exact chance meets my standard, and every other chapter is
+   recommended for another reading.
+6. A printed chance is never higher than the exact one, so I'm never told 100% while there's doubt.
