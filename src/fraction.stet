@@ -1,0 +1,48 @@
+// Exact fractions of any size, and the ways that a report shows them.
+import big { Nat }
+
+pub data Fraction { numerator: Nat, denominator: Positive }
+pub type Positive = Nat where not it.is_zero()
+
+pub fn nat(n: Size) -> Nat {
+  claim result.value() == n
+
+  Nat.from_u64(u64(n))
+}
+
+pub fn Fraction.of(numerator: Size, denominator: Size) -> Fraction {
+  require denominator > 0
+
+  Fraction { numerator: nat(numerator), denominator: nat(denominator) }
+}
+
+pub fn Fraction.is_at_least(self, other: Fraction) -> Bool {
+  claim result
+    == (@numerator.value() * other.denominator.value()
+      >= other.numerator.value() * @denominator.value())
+
+  @numerator.mul(other.denominator).compare(other.numerator.mul(@denominator)) >= 0
+}
+
+// Returns how many whole parts of size 1 / parts fit in the fraction.
+fn Fraction.whole_parts(self, parts: Size) -> Nat {
+  claim result.value() * @denominator.value() <= @numerator.value() * parts
+  claim (result.value() + 1) * @denominator.value() > @numerator.value() * parts
+
+  divide(@numerator.mul(nat(parts)), @denominator).quotient
+}
+
+pub fn divide(dividend: Nat, divisor: Positive) -> big.NatDivision {
+  claim result.quotient.value() == dividend.value() / divisor.value()
+  claim result.remainder.value() == dividend.value() % divisor.value()
+
+  dividend.div_rem(divisor) else panic("a positive number isn't zero")
+}
+
+// Rounds down, so that a chance never looks better than it is, and only a certainty is 100.00%.
+pub fn Fraction.percent(self) -> Text {
+  hundredths = @whole_parts(10_000)
+  if hundredths.is_zero() and not @numerator.is_zero() { return "<0.01%" }
+  split = divide(hundredths, nat(100))
+  "{split.quotient}.{split.remainder.decimal().pad_start(2, '0')}%"
+}

@@ -1,0 +1,21 @@
+test "a percentage is rounded down" {
+  expect Fraction.of(2, 3).percent() == "66.66%"
+  expect Fraction.of(1, 4).percent() == "25.00%"
+  expect Fraction.of(101, 10_000).percent() == "1.01%"
+  expect Fraction.of(1, 10_000).percent() == "0.01%"
+}
+
+test "only a certainty is 100%, and only an impossibility is 0%" {
+  expect Fraction.of(7, 7).percent() == "100.00%"
+  expect Fraction.of(999_999_999, 1_000_000_000).percent() == "99.99%"
+  expect Fraction.of(1, 10_001).percent() == "<0.01%"
+  expect Fraction.of(0, 7).percent() == "0.00%"
+}
+
+test "fractions that a float can't tell apart are compared exactly" {
+  huge = nat(10).pow(40)
+  third = Fraction { numerator: huge, denominator: huge.mul(nat(3)) }
+  just_under = Fraction { numerator: huge, denominator: huge.mul(nat(3)).add(nat(1)) }
+  expect third.is_at_least(Fraction.of(1, 3))
+  expect not just_under.is_at_least(Fraction.of(1, 3))
+}
