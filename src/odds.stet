@@ -3,6 +3,8 @@
 // Errors are equally visible, so a reader who caught c errors in a pool of n, planted or not, was
 // as likely to catch any c of them as any other c. A total's likelihood is then the number of ways
 // that the readers' overlap could arise, out of all the ways that they could have caught as many.
+part proofs/odds
+
 import big { Nat }
 import ./fraction { Fraction, Positive, divide, nat }
 
@@ -12,25 +14,89 @@ pub data Tally {
   catches: List<Size>,  // for each reader, how many errors of both kinds they marked
 } where every caught in catches { caught <= found + planted }
 
+// The number of ways to choose k things from n, by Pascal's triangle.
+pub spec fn choose(n: Int, k: Int) -> Int {
+  claim result >= 0
+  claim (result > 0) == (0 <= k <= n)
+
+  if k < 0 or k > n { 0 } else if k == 0 { 1 } else { choose(n - 1, k - 1) + choose(n - 1, k) }
+}
+
+// The ways that readers could make these catches from a pool of errors.
+pub spec fn ways_to_catch(catches: [Size], pool: Int) -> Int {
+  claim result >= 0
+  claim if every caught in catches { caught <= pool } { result > 0 }
+
+  last = catches.last() else return 1
+  ways_to_catch(catches[..catches.size - 1], pool) * choose(pool, last)
+}
+
+pub spec fn Tally.all_ways(self, remaining: Int) -> Int {
+  ways_to_catch(@catches, @found + remaining + @planted)
+}
+
+// The ways that the overlap could arise, which is how many sets of errors could be the found ones.
+// Sharing those out among the readers multiplies every total's ways alike, so it's left out.
+pub spec fn Tally.overlap_ways(self, remaining: Int) -> Int { choose(@found + remaining, @found) }
+
+// A weight is the likelihood that so many errors remain, scaled so that the weight for none is
+// `first`.
+pub spec fn Tally.is_weight(self, first: Int, remaining: Int, weight: Int) -> Bool {
+  weight * @all_ways(remaining) == first * @all_ways(0) * @overlap_ways(remaining)
+}
+
+pub spec fn Tally.weight(self, first: Int, remaining: Int) -> Int {
+  if @all_ways(remaining) == 0 { return 0 }
+  first * @all_ways(0) * @overlap_ways(remaining) / @all_ways(remaining)
+}
+
+pub spec fn Tally.weight_of_at_most(self, first: Int, remaining: Int) -> Int {
+  range_list(0, remaining + 1).sum(fewer => @weight(first, fewer))
+}
+
 // The weights are whole numbers whose length grows with the ceiling, so they aren't stored. Each
 // one is worked out from the one before when it's needed.
 pub type Odds {
   pub readonly tally: Tally,
   pub readonly most_remaining: Size,
-  pub readonly scale: Positive,
+  pub readonly first_weight: Positive,
   pub readonly total_weight: Positive,
 }
+  // No weight lost anything by rounding.
+  claim every remaining in 0..=@most_remaining {
+    @tally.is_weight(
+      @first_weight.value(),
+      remaining,
+      @tally.weight(@first_weight.value(), remaining),
+    )
+  }
+  // The chances add up to 1.
+  claim @total_weight.value() == @tally.weight_of_at_most(@first_weight.value(), @most_remaining)
 
 pub data CeilingTooLow { ceiling: Size, found: Size }
 
 pub fn weigh(tally: Tally, ceiling: Size) -> Odds {
+  claim fails == (ceiling < tally.found)
+
+  // The totals that are weighed run from the number found to the ceiling.
+  claim if succeeds {
+    result.tally == tally and tally.found + result.most_remaining == ceiling
+  }
+
   most_remaining = Size.of(ceiling - tally.found)
     else fail CeilingTooLow { ceiling, found: tally.found }
-  scale = common_scale(tally, most_remaining)
-  var row = first_row(scale)
-  while row.remaining < most_remaining { row = next_row(tally, row) }
+  first_weight = least_first_weight(tally, most_remaining)
+  var row = first_row(tally, first_weight)
+  while row.remaining < most_remaining {
+    invariant row.remaining <= most_remaining and row.is_right(tally, first_weight.value())
+    invariant every fewer in 0..=row.remaining {
+      tally.is_weight(first_weight.value(), fewer, tally.weight(first_weight.value(), fewer))
+    }
 
-  Odds { tally, most_remaining, scale, total_weight: row.at_most }
+    row = next_row(tally, first_weight, row)
+  }
+
+  Odds { tally, most_remaining, first_weight, total_weight: row.at_most }
 }
 
 pub data Chances {
@@ -41,11 +107,22 @@ pub data Chances {
 
 // Passes `visit` the chances for each number remaining, from 0 up, for as long as it returns true.
 pub fn Odds.each_number(self, visit: fn(Chances) -> Bool) {
-  var row = first_row(@scale)
-  while visit(@chances(row)) and row.remaining < @most_remaining { row = next_row(@tally, row) }
+  var row = first_row(@tally, @first_weight)
+  while visit(@chances(row)) and row.remaining < @most_remaining {
+    invariant row.remaining <= @most_remaining and row.is_right(@tally, @first_weight.value())
+
+    row = next_row(@tally, @first_weight, row)
+  }
 }
 
 fn Odds.chances(self, row: Row) -> Chances {
+  proved require row.remaining <= @most_remaining and row.is_right(@tally, @first_weight.value())
+  claim result.remaining <= @most_remaining
+  claim result.exactly.numerator.value() == @tally.weight(@first_weight.value(), result.remaining)
+  claim result.at_most.numerator.value()
+    == @tally.weight_of_at_most(@first_weight.value(), result.remaining)
+  claim result.exactly.denominator == @total_weight and result.at_most.denominator == @total_weight
+
   Chances {
     remaining: row.remaining,
     exactly: Fraction { numerator: row.weight, denominator: @total_weight },
@@ -55,23 +132,65 @@ fn Odds.chances(self, row: Row) -> Chances {
 
 data Row { remaining: Size, weight: Nat, at_most: Positive }
 
-fn first_row(scale: Positive) -> Row { Row { remaining: 0, weight: scale, at_most: scale } }
+spec fn Row.is_right(self, tally: Tally, first: Int) -> Bool {
+  tally.is_weight(first, @remaining, @weight.value())
+    and @weight.value() == tally.weight(first, @remaining)
+    and @at_most.value() == tally.weight_of_at_most(first, @remaining)
+}
 
-fn next_row(tally: Tally, row: Row) -> Row {
+fn first_row(tally: Tally, first: Positive) -> Row {
+  claim result.remaining == 0 and result.is_right(tally, first.value())
+
+  proof choose_all(tally.found)
+  proof weight_is_unique(tally, first.value(), 0, first.value())
+  Row { remaining: 0, weight: first, at_most: first }
+}
+
+fn next_row(tally: Tally, first: Positive, row: Row) -> Row {
+  proved require row.is_right(tally, first.value())
+  claim result.remaining == row.remaining + 1 and result.is_right(tally, first.value())
+
   ratio = ratio_to_next(tally, row.remaining)
   division = divide(row.weight.mul(ratio.numerator), ratio.denominator)
-  if not division.remainder.is_zero() { panic("the scale makes every weight a whole number") }
+  if not division.remainder.is_zero() { panic("the first weight makes the others whole numbers") }
   weight = division.quotient
+  proof next_weight(
+    tally,
+    first.value(),
+    row.remaining,
+    row.weight.value(),
+    weight.value(),
+    ratio.numerator.value(),
+    ratio.denominator.value(),
+  )
+  proof weight_is_unique(tally, first.value(), row.remaining + 1, weight.value())
   Row { remaining: row.remaining + 1, at_most: row.at_most.add(weight), weight }
 }
 
 // How many times likelier the marks are if one more error remains. It follows from
 // choose(n + 1, k) / choose(n, k) = (n + 1) / (n + 1 - k).
 fn ratio_to_next(tally: Tally, remaining: Size) -> Fraction {
+  claim result.numerator.value() * (tally.all_ways(remaining + 1) * tally.overlap_ways(remaining))
+    == result.denominator.value() * (tally.all_ways(remaining) * tally.overlap_ways(remaining + 1))
+
   total = tally.found + remaining
   pool = total + tally.planted
   var numerator = nat(total + 1), denominator = nat(remaining + 1)
-  for caught in tally.catches {
+  proof choose_from_one_more(total, tally.found)
+  for done, caught in tally.catches {
+    invariant numerator.value()
+        * (ways_to_catch(tally.catches[..done], pool + 1) * tally.overlap_ways(remaining))
+      == denominator.value()
+        * (ways_to_catch(tally.catches[..done], pool) * tally.overlap_ways(remaining + 1))
+
+    proof one_more_reader(
+      tally.catches[..done + 1],
+      pool,
+      numerator.value(),
+      denominator.value(),
+      tally.overlap_ways(remaining),
+      tally.overlap_ways(remaining + 1),
+    )
     numerator = numerator.mul(nat(pool + 1 - caught))
     denominator = denominator.mul(nat(pool + 1))
   }
@@ -79,16 +198,17 @@ fn ratio_to_next(tally: Tally, remaining: Size) -> Fraction {
   Fraction { numerator, denominator }
 }
 
-// The least first weight that makes all the later ones whole numbers.
-fn common_scale(tally: Tally, most_remaining: Size) -> Positive {
-  var scale = nat(1), weight = nat(1)
+// Finds the least first weight that makes all the later ones whole numbers. `next_row` checks that
+// it does.
+fn least_first_weight(tally: Tally, most_remaining: Size) -> Positive {
+  var first = nat(1), weight = nat(1)
   for remaining in 0..most_remaining {
     ratio = ratio_to_next(tally, remaining)
     product = weight.mul(ratio.numerator)
     common = product.gcd(ratio.denominator)
-    scale = scale.mul(divide(ratio.denominator, common).quotient)
+    first = first.mul(divide(ratio.denominator, common).quotient)
     weight = divide(product, common).quotient
   }
 
-  scale
+  first
 }
