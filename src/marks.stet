@@ -1,0 +1,50 @@
+// Matches the readers' marks with each other, and with the planted errors.
+import ./odds { Tally }
+
+// Marks at the same place are taken to be the same error.
+pub data Place { page: Size, line: Size }
+
+pub Place is Shown {
+  fn text(self) -> Text { "page {@page} line {@line}" }
+}
+
+// All that's known about where a book's errors are.
+pub data Marks { readers: List<Set<Place>>, planted: Set<Place> }
+
+// How many readers marked the place.
+pub fn Marks.finders(self, place: Place) -> Size { @readers.count(reader => reader.has(place)) }
+
+// The book's own errors that were found. Since it's a set, each one counts once.
+pub fn Marks.found(self) -> Set<Place> {
+  claim every place: Place {
+    result.has(place) == (@readers.any(reader => reader.has(place)) and not @planted.has(place))
+  }
+
+  var marked = Set<Place>()
+  for done, reader in @readers {
+    invariant every place: Place {
+      marked.has(place) == @readers[..done].any(earlier => earlier.has(place))
+    }
+
+    marked.add_all(reader)
+  }
+
+  marked.difference(@planted)
+}
+
+// The planted errors that nobody marked, in the order of the book.
+pub fn Marks.missed_plants(self) -> List<Place> {
+  missed = @planted.keys().filter(place => @finders(place) == 0)
+  missed.sorted_by(place => (place.page, place.line))
+}
+
+pub fn Marks.tally(self) -> Tally {
+  claim result.found == @found().size and result.planted == @planted.size
+  claim result.catches == @readers.map(reader => reader.size)
+
+  Tally {
+    found: @found().size,
+    planted: @planted.size,
+    catches: @readers.map(reader => reader.size),
+  }
+}
