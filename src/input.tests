@@ -1,0 +1,48 @@
+test "marks are read as a spreadsheet saves them" {
+  text = "\u{feff}Line, Note , PAGE\r\n7,\"teh, twice\",3\r\n,,\r\n\r\n 12 ,,004\r\n"
+  expect places(text).keys() == [Place { page: 3, line: 7 }, Place { page: 4, line: 12 }]
+}
+
+test "cells may be separated by semicolons or tabs" {
+  expect places(each("page;line\n3;7\n", "page\tline\n3\t7\n")).keys()
+    == [Place { page: 3, line: 7 }]
+}
+
+test "a line that a reader marked twice counts once" {
+  expect places("page,line\n3,7\n3,7\n").size == 1
+}
+
+test "a reader may have found nothing" { expect places("page,line\n").is_empty() }
+
+test "a file with no heading is refused, so that its first mark isn't lost" {
+  expect places(each("3,7\n4,1\n", "")) fails Mistake {
+    message: "the first row has to name a column called page",
+  }
+}
+
+test "a page has to be a whole number" {
+  page = each("xii", "-3", "+3", "2.5", "3-4", "")
+  expect places("page,line\n1,1\n{page},7\n") fails Mistake {
+    message: "row 3: page has to be a whole number, not \"{page}\"",
+  }
+}
+
+test "a number that's too large is refused" {
+  line = each("99999999999999999999", "9000000000000000000")
+  expect places("page,line\n1,{line}\n") fails Mistake { message: "row 2: line is too large" }
+}
+
+test "broken CSV is refused" {
+  expect places("page,line\n1,\"2\n") fails Mistake {
+    message: "line 2 of the file: a quote isn't closed",
+  }
+
+  expect places("page,line\n1\n") fails Mistake { .. }
+}
+
+test "damaged marks are read or refused, without a panic" (position: u8, new_byte: u8?) {
+  var bytes = copy "page,line,note\n3,7,\"a, b\"\n14,2,\n".bytes
+  index = Int(position) % bytes.size
+  if new_byte is some(byte) { bytes[index] = byte } else { bytes.truncate(index) }
+  _ = places(bytes.utf8_lossy()) catch _ { Set() }
+}
