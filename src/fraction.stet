@@ -25,7 +25,7 @@ pub fn Fraction.is_at_least(self, other: Fraction) -> Bool {
 }
 
 // Returns how many whole parts of size 1 / parts fit in the fraction.
-fn Fraction.whole_parts(self, parts: Size) -> Nat {
+pub fn Fraction.whole_parts(self, parts: Size) -> Nat {
   claim result.value() * @denominator.value() <= @numerator.value() * parts
   claim (result.value() + 1) * @denominator.value() > @numerator.value() * parts
 

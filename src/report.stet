@@ -1,0 +1,60 @@
+// Words the results for the editor.
+import printf
+import unicode
+import ./marks { Marks }
+import ./odds { Chances, Odds }
+
+// The length of the bar for a chance of 100%.
+const bar_length = 40
+
+// `names` has a name for each reader.
+pub fn write(names: [Text], marks: Marks, odds: Odds) -> Text {
+  findings(names, marks, odds) + "\n" + chances_table(odds)
+}
+
+fn findings(names: [Text], marks: Marks, odds: Odds) -> Text {
+  tally = odds.tally
+  catches = List.filled_by(names.size, at => {
+    "{printf.replace_control_chars(names[at])} {tally.catches[at].with_commas()}"
+  })
+
+  overlap = marks.found().count(place => marks.finders(place) > 1)
+  ceiling = tally.found + odds.most_remaining
+  var text = "Marks: {catches.join(", ")}\n"
+  text.add("Found: {tally.found.with_noun("error")} of at most {ceiling.with_commas()}, ")
+  text.add("{overlap.with_commas()} by more than one reader\n")
+  if tally.planted > 0 { text.add(planted_errors(marks)) }
+  text
+}
+
+fn planted_errors(marks: Marks) -> Text {
+  missed = marks.missed_plants()
+  caught = marks.planted.size - missed.size
+  var text = "Planted: {marks.planted.size.with_commas()}, {caught.with_commas()} caught"
+  if not missed.is_empty() {
+    text.add(" (missed: {missed.map(place => "{place}").join(", ")})")
+  }
+
+  text + "\n"
+}
+
+fn chances_table(odds: Odds) -> Text {
+  var rows: List<List<Text>> = [["Remaining", "Chance", "Or fewer"]]
+  odds.each_number(chances => {
+    rows.push(chances_row(chances))
+    true
+  })
+
+  unicode.format_table(rows, [:right, :right, :right])
+}
+
+fn chances_row(chances: Chances) -> List<Text> {
+  var row: List<Text> = [
+    chances.remaining.with_commas(),
+    chances.exactly.percent(),
+    chances.at_most.percent(),
+  ]
+  bar = chances.exactly.whole_parts(bar_length).to_u64() else panic("a chance is at most 1")
+  if bar > 0 { row.push("#".repeat(Int(bar))) }
+  row
+}
