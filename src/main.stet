@@ -6,20 +6,28 @@ import ./input
 import ./marks { Marks, Place }
 import ./odds
 import ./report
+import ./standard { Confidence, Standard }
 
 // Gives the odds for how many errors the proofreaders have left in a book.
 data Options {
-  readers: Readers,    // each reader's marks, as CSV with the columns page and line
+  readers: Readers,  // each reader's marks, as CSV with the columns page and line
   planted: cli.File?,  // the errors that were planted on purpose, in the same form
-  ceiling: Size,       // the most errors there could be, counting found ones but not planted ones
+  ceiling: Size,  // the most errors there could be, counting found ones but not planted ones
+  allow: Size = 0,  // how many errors may remain
+  confidence: Confidence = standard.usual_confidence,  // how sure that has to be
 }
 
 type Readers = List<cli.File> where it.size > 0
 
 Options is cli.Cli {
-  readers as "MARKS", planted as "--planted FILE", ceiling as "--ceiling N"
+  readers as "MARKS",
+  planted as "--planted FILE",
+  ceiling as "--ceiling N",
+  allow as "--allow N",
+  confidence as "--confidence PERCENT"
 }
 
+const read_again: u8 = 1
 const bad_input: u8 = 2
 const lost_output: u8 = 3
 
@@ -58,7 +66,8 @@ fn read_marks(options: Options) -> Marks {
   }
 }
 
-fn run(options: Options) -> Text {
+// Returns the report, and whether the book passes.
+fn run(options: Options) -> (Text, Bool) {
   marks = read_marks(options)
   weighed = odds.weigh(marks.tally(), options.ceiling) catch e {
     fail input.Mistake {
@@ -66,12 +75,15 @@ fn run(options: Options) -> Text {
     }
   }
 
-  report.write(options.readers.map(file => Text(file.text())), marks, weighed)
+  required = Standard { allowed: options.allow, confidence: options.confidence }
+  verdict = required.judge(weighed)
+  names = options.readers.map(file => Text(file.text()))
+  (report.write(names, marks, weighed, required, verdict), verdict.passes)
 }
 
 fn main() -> u8 {
   options = cli.read<Options>("typos") catch e { return cli.report(e) }
-  text = run(options) catch e {
+  (text, passes) = run(options) catch e {
     return io.report(bad_input, "typos: {system.unquoted_line(e.message)}")
   }
 
@@ -79,5 +91,5 @@ fn main() -> u8 {
     return io.report(lost_output, "typos: the report is incomplete: {e}")
   }
 
-  0
+  if passes { 0 } else { read_again }
 }

@@ -23,6 +23,8 @@ test "the report gives the chance of each number remaining" with scenarios {
   // The likelihoods of 2, 3 and 4 errors are 1 / (4 * 6), 3 / (10 * 10) and 6 / (20 * 15), which
   // are as 25 to 18 to 12.
   expected = """
+    Standard: a chance of at least 95% that no errors remain
+
     Marks: ann 3, bob 2
     Found: 2 errors of at most 4, 2 by more than one reader
     Planted: 2, 1 caught (missed: page 4 line 9)
@@ -32,9 +34,27 @@ test "the report gives the chance of each number remaining" with scenarios {
             1  32.72%    78.18%  #############
             2  21.81%   100.00%  ########
 
+    The chance that no errors remain is 45.45%: read again.
+
     """
   with_files(() => {
-    expect run_command("ann bob --planted plants --ceiling 4") == CommandResult { stdout: expected }
+    expect run_command("ann bob --planted plants --ceiling 4")
+      == CommandResult { exit_code: 1, stdout: expected }
+  })
+}
+
+test "the exit code says whether the standard is met" with scenarios {
+  with_files(() => {
+    arguments = "ann bob --planted plants --ceiling 4 --allow 1 --confidence"
+    expect run_command("{arguments} 78.1818%").exit_code == 0
+    expect run_command("{arguments} 78.1819%").exit_code == 1
+  })
+}
+
+test "a confidence needs its percent sign, so that 0.95 isn't taken for 0.95%" with scenarios {
+  with_files(() => {
+    result = run_command("ann bob --ceiling 9 --confidence 0.95")
+    expect result.exit_code == 2 and result.stderr.contains("such as 95%")
   })
 }
 

@@ -115,6 +115,31 @@ pub fn Odds.each_number(self, visit: fn(Chances) -> Bool) {
   }
 }
 
+// The chance that no more than `allowed` errors remain.
+pub fn Odds.chance_of_at_most(self, allowed: Size) -> Fraction {
+  claim result.numerator.value() == @weight_of_at_most(allowed)
+  claim result.denominator == @total_weight
+
+  // It's a certainty only if the ceiling leaves no room for more.
+  claim (result.numerator.value() >= result.denominator.value()) == (allowed >= @most_remaining)
+
+  last = min(allowed, @most_remaining)
+  var row = first_row(@tally, @first_weight)
+  while row.remaining < last {
+    invariant row.remaining <= last and row.is_right(@tally, @first_weight.value())
+
+    row = next_row(@tally, @first_weight, row)
+  }
+
+  proof weight_grows(self, last, @most_remaining)
+  @chances(row).at_most
+}
+
+// Nothing above the ceiling has any weight.
+pub spec fn Odds.weight_of_at_most(self, allowed: Int) -> Int {
+  @tally.weight_of_at_most(@first_weight.value(), min(allowed, @most_remaining))
+}
+
 fn Odds.chances(self, row: Row) -> Chances {
   proved require row.remaining <= @most_remaining and row.is_right(@tally, @first_weight.value())
   claim result.remaining <= @most_remaining

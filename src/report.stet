@@ -3,13 +3,37 @@ import printf
 import unicode
 import ./marks { Marks }
 import ./odds { Chances, Odds }
+import ./standard { Standard, Verdict }
 
 // The length of the bar for a chance of 100%.
 const bar_length = 40
 
 // `names` has a name for each reader.
-pub fn write(names: [Text], marks: Marks, odds: Odds) -> Text {
-  findings(names, marks, odds) + "\n" + chances_table(odds)
+pub fn write(
+  names: [Text],
+  marks: Marks,
+  odds: Odds,
+  standard: Standard,
+  verdict: Verdict,
+) -> Text {
+  [
+    "Standard: a chance of at least {standard.confidence} that {goal(standard)}\n",
+    findings(names, marks, odds),
+    chances_table(odds),
+    "The chance that {goal(standard)} is {verdict.chance.percent()}: {advice(verdict)}.\n",
+  ].join("\n")
+}
+
+fn goal(standard: Standard) -> Text {
+  match standard.allowed {
+    0 => "no errors remain"
+    1 => "at most 1 error remains"
+    else => "at most {standard.allowed.with_commas()} errors remain"
+  }
+}
+
+fn advice(verdict: Verdict) -> Str {
+  if verdict.passes { "passes" } else { "read again" }
 }
 
 fn findings(names: [Text], marks: Marks, odds: Odds) -> Text {

@@ -20,8 +20,9 @@ expect_text() {
 
 printf 'page,line\n1,5\n2,8\n' > ann.csv
 cp ann.csv bob.csv
-expect_exit 0 "$PROGRAM" ann.csv bob.csv --ceiling 4
+expect_exit 1 "$PROGRAM" ann.csv bob.csv --ceiling 4
 expect_text out '66.66%'
+expect_exit 0 "$PROGRAM" ann.csv bob.csv --ceiling 4 --confidence 66%
 
 ln ann.csv link.csv
 expect_exit 2 "$PROGRAM" ann.csv link.csv --ceiling 4

@@ -88,3 +88,19 @@ proof fn weight_is_unique(tally: Tally, first: Int, remaining: Int, weight: Int)
 
   prove tally.all_ways(remaining) > 0
 }
+
+// Every number up to the ceiling has some weight.
+proof fn weight_grows(odds: Odds, fewer: Int, more: Int) {
+  require 0 <= fewer <= more <= odds.most_remaining
+  claim odds.weight_of_at_most(fewer) <= odds.weight_of_at_most(more)
+  claim if fewer < more { odds.weight_of_at_most(fewer) < odds.weight_of_at_most(more) }
+  decreases more
+
+  if fewer < more {
+    weight_grows(odds, fewer, more - 1)
+    first = odds.first_weight.value()
+    prove odds.tally.is_weight(first, more, odds.tally.weight(first, more))
+    prove first * odds.tally.all_ways(0) * odds.tally.overlap_ways(more) > 0
+    prove odds.tally.weight(first, more) > 0
+  }
+}
