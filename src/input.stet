@@ -1,5 +1,6 @@
 // Reads the editor's CSV files. Columns are found by name, and any others are ignored.
 import csv
+import ./chapters { Chapter, Contents }
 import ./marks { Place }
 
 // What's wrong with a file, in words for the editor.
@@ -9,7 +10,7 @@ pub data Mistake { message: Text }
 fn each_row(text: Str, columns: [Str], handle: fn(csv.Reader) fails Mistake) {
   {
     var rows = csv.named_reader(text, csv.guess_separator(text))
-    rows.rename_columns(name => name.trim().lower_ascii())
+    rows.rename_columns(name => name.trim().lower_ascii().replace(" ", "_"))
     for column in columns {
       if not rows.names.any(name => name == column) {
         fail Mistake { message: "the first row has to name a column called {column}" }
@@ -50,4 +51,32 @@ pub fn places(text: Str) -> Set<Place> {
   })
 
   all
+}
+
+// Reads the list of chapters. One with no ceiling of its own gets `usual_ceiling`.
+pub fn contents(text: Str, usual_ceiling: Size?) -> Contents {
+  var all = Contents.new()
+  each_row(text, ["chapter", "first_page", "last_page"], row => {
+    all.add(chapter(row, usual_ceiling)) catch chapters.SharedPage(e) {
+      fail Mistake { message: "page {e.page} is already in the chapter \"{e.earlier_title}\"" }
+    }
+  })
+
+  if all.chapters.is_empty() { fail Mistake { message: "there are no chapters" } }
+  all
+}
+
+fn chapter(row: csv.Reader, usual_ceiling: Size?) -> Chapter {
+  title = cell(row, "chapter")
+  if title.is_empty() { fail Mistake { message: "the chapter has no title" } }
+  (first_page, last_page) = (number(row, "first_page"), number(row, "last_page"))
+  if last_page < first_page { fail Mistake { message: "last_page is before first_page" } }
+  ceiling = if row.get("ceiling") is some(own) and not own.is_blank() {
+    number(row, "ceiling")
+  } else {
+    usual_ceiling
+      else fail Mistake { message: "the chapter has no ceiling, and there's no --ceiling" }
+  }
+
+  Chapter { title, first_page, last_page, ceiling }
 }

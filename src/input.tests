@@ -46,3 +46,26 @@ test "damaged marks are read or refused, without a panic" (position: u8, new_byt
   if new_byte is some(byte) { bytes[index] = byte } else { bytes.truncate(index) }
   _ = places(bytes.utf8_lossy()) catch _ { Set() }
 }
+
+test "a chapter's own ceiling comes before the usual one" {
+  text = "Chapter,First page,Last page,Ceiling\n\"One, at sea\",1,9,\nTwo,10,10,0\n"
+  expect contents(text, 30).chapters == [
+    Chapter { title: "One, at sea", first_page: 1, last_page: 9, ceiling: 30 },
+    Chapter { title: "Two", first_page: 10, last_page: 10, ceiling: 0 },
+  ]
+  expect contents("chapter,first_page,last_page\nOne,1,9\n", 30).chapters[0].ceiling == 30
+}
+
+test "mistakes in the list of chapters are refused" {
+  (rows, message) = each(
+    ("", "there are no chapters"),
+    (",1,9,5", "row 2: the chapter has no title"),
+    ("One,9,1,5", "row 2: last_page is before first_page"),
+    ("One,1,9,", "row 2: the chapter has no ceiling, and there's no --ceiling"),
+    ("One,1,9,lots", "row 2: ceiling has to be a whole number, not \"lots\""),
+    ("One,1,9,5\nTwo,9,12,5", "row 3: page 9 is already in the chapter \"One\""),
+  )
+  expect contents("chapter,first_page,last_page,ceiling\n{rows}", none) fails Mistake {
+    message: Text(message),
+  }
+}

@@ -1,0 +1,68 @@
+// Divides a book's marks among its chapters.
+import ./marks { Marks, Place }
+
+pub data Chapter {
+  title: Text,
+  first_page: Size,
+  last_page: Size,
+  ceiling: Size,  // the most errors of its own that it could have
+} where first_page <= last_page
+
+pub fn Chapter.has(self, page: Size) -> Bool { @first_page <= page <= @last_page }
+
+pub fn Chapter.share(self, marks: Marks) -> Marks {
+  claim result.readers.size == marks.readers.size
+  claim every at in 0..marks.readers.size {
+    every place: Place {
+      result.readers[at].has(place)
+        == (marks.readers[at].has(place) and @first_page <= place.page <= @last_page)
+    }
+  }
+
+  claim every place: Place {
+    result.planted.has(place)
+      == (marks.planted.has(place) and @first_page <= place.page <= @last_page)
+  }
+
+  Marks {
+    readers: marks.readers.map(reader => reader.filter(place => @has(place.page))),
+    planted: marks.planted.filter(place => @has(place.page)),
+  }
+}
+
+pub type Contents { pub readonly chapters: List<Chapter> = [] }
+  // No page is in two chapters, where its errors would count twice.
+  claim every page: Size { @chapters.count(chapter => chapter.has(page)) <= 1 }
+
+pub data SharedPage { page: Size, earlier_title: Text }
+
+pub fn Contents.new() -> Contents { Contents {} }
+
+pub fn Contents.add(edit self, take chapter: Chapter) {
+  claim if succeeds { @chapters == old @chapters + [old chapter] }
+
+  for at, earlier in @chapters {
+    invariant every before in @chapters[..at] {
+      before.last_page < chapter.first_page or chapter.last_page < before.first_page
+    }
+
+    page = max(earlier.first_page, chapter.first_page)
+    if earlier.has(page) and chapter.has(page) {
+      fail SharedPage { page, earlier_title: earlier.title }
+    }
+  }
+
+  @chapters.push(chapter)
+}
+
+// Finds a place that no chapter has.
+pub fn Contents.find_stray(self, places: Set<Place>) -> Place? {
+  claim (result is none)
+    == every place in places { @chapters.any(chapter => chapter.has(place.page)) }
+
+  for place in places {
+    if not @chapters.any(chapter => chapter.has(place.page)) { return place }
+  }
+
+  none
+}
