@@ -1,6 +1,8 @@
 // Divides a book's marks among its chapters.
 import ./marks { Marks, Place }
 
+const last_possible_page: Size = 1 << 56
+
 pub data Chapter {
   title: Text,
   first_page: Size,
@@ -9,6 +11,8 @@ pub data Chapter {
 } where first_page <= last_page
 
 pub fn Chapter.has(self, page: Size) -> Bool { @first_page <= page <= @last_page }
+
+pub fn Chapter.is_whole_book(self) -> Bool { @first_page == 0 and @last_page == last_possible_page }
 
 pub fn Chapter.share(self, marks: Marks) -> Marks {
   claim result.readers.size == marks.readers.size
@@ -37,6 +41,15 @@ pub type Contents { pub readonly chapters: List<Chapter> = [] }
 pub data SharedPage { page: Size, earlier_title: Text }
 
 pub fn Contents.new() -> Contents { Contents {} }
+
+// A book that isn't divided is weighed as one chapter, which has every page.
+pub fn Contents.undivided(ceiling: Size) -> Contents {
+  Contents {
+    chapters: [
+      Chapter { title: "Whole book", first_page: 0, last_page: last_possible_page, ceiling },
+    ],
+  }
+}
 
 pub fn Contents.add(edit self, take chapter: Chapter) {
   claim if succeeds { @chapters == old @chapters + [old chapter] }

@@ -2,18 +2,21 @@
 import cli
 import io
 import system
+import ./chapters { Contents }
 import ./input
 import ./marks { Marks, Place }
-import ./odds
 import ./report
+import ./review
 import ./standard { Confidence, Standard }
 
 // Gives the odds for how many errors the proofreaders have left in a book.
 data Options {
-  readers: Readers,  // each reader's marks, as CSV with the columns page and line
-  planted: cli.File?,  // the errors that were planted on purpose, in the same form
-  ceiling: Size,  // the most errors there could be, counting found ones but not planted ones
-  allow: Size = 0,  // how many errors may remain
+  readers: Readers,     // each reader's marks, as CSV with the columns page and line
+  planted: cli.File?,   // the errors that were planted on purpose, in the same form
+  chapters: cli.File?,  // CSV with the columns chapter, first_page, last_page and perhaps ceiling
+  // the most errors that a chapter could have, found or not, apart from planted ones
+  ceiling: Size?,
+  allow: Size = 0,                                     // how many errors may remain in a chapter
   confidence: Confidence = standard.usual_confidence,  // how sure that has to be
 }
 
@@ -22,6 +25,7 @@ type Readers = List<cli.File> where it.size > 0
 Options is cli.Cli {
   readers as "MARKS",
   planted as "--planted FILE",
+  chapters as "--chapters FILE",
   ceiling as "--ceiling N",
   allow as "--allow N",
   confidence as "--confidence PERCENT"
@@ -66,19 +70,40 @@ fn read_marks(options: Options) -> Marks {
   }
 }
 
-// Returns the report, and whether the book passes.
-fn run(options: Options) -> (Text, Bool) {
-  marks = read_marks(options)
-  weighed = odds.weigh(marks.tally(), options.ceiling) catch e {
-    fail input.Mistake {
-      message: "the ceiling is {e.ceiling}, but the readers have already found {e.found}",
+fn read_contents(options: Options) -> Contents {
+  file = options.chapters else {
+    ceiling = options.ceiling else fail input.Mistake {
+      message: "--ceiling is needed, or --chapters with a ceiling for each",
     }
+
+    return Contents.undivided(ceiling)
   }
 
-  required = Standard { allowed: options.allow, confidence: options.confidence }
-  verdict = required.judge(weighed)
+  text = read_text(file)
+  input.contents(text, options.ceiling) catch e {
+    fail input.Mistake { message: "{file.text()}: {e.message}" }
+  }
+}
+
+fn describe(problem: review.Problem, names: [Text]) -> Text {
+  match problem {
+    :stray_mark(reader, place) => "{names[reader]}: {place} isn't in any chapter"
+    :stray_plant(place) => "the planted error at {place} isn't in any chapter"
+    :ceiling_too_low(chapter, found) => "{chapter.title}: the ceiling is {chapter.ceiling}, but the readers have already found {found}"
+  }
+}
+
+// Returns the report, and whether every chapter passes.
+fn run(options: Options) -> (Text, Bool) {
+  contents = read_contents(options)
+  marks = read_marks(options)
   names = options.readers.map(file => Text(file.text()))
-  (report.write(names, marks, weighed, required, verdict), verdict.passes)
+  required = Standard { allowed: options.allow, confidence: options.confidence }
+  reviews = review.review_book(marks, contents, required) catch problem {
+    fail input.Mistake { message: describe(problem, names) }
+  }
+
+  (report.write(names, reviews, required), review.to_read_again(reviews).is_empty())
 }
 
 fn main() -> u8 {

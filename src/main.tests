@@ -10,6 +10,7 @@ fn with_files(scene: fn()) {
       ("ann", "page,line\n1,5\n2,8\n3,3\n"),
       ("bob", "page,line\n2,8\n1,5\n"),
       ("plants", "page,line\n3,3\n4,9\n"),
+      ("contents", "chapter,first_page,last_page,ceiling\nHarbor,1,2,4\nStorm,3,4,\n"),
     ],
     scene,
   )
@@ -23,8 +24,7 @@ test "the report gives the chance of each number remaining" with scenarios {
   // The likelihoods of 2, 3 and 4 errors are 1 / (4 * 6), 3 / (10 * 10) and 6 / (20 * 15), which
   // are as 25 to 18 to 12.
   expected = """
-    Standard: a chance of at least 95% that no errors remain
-
+    == Whole book ==
     Marks: ann 3, bob 2
     Found: 2 errors of at most 4, 2 by more than one reader
     Planted: 2, 1 caught (missed: page 4 line 9)
@@ -34,12 +34,81 @@ test "the report gives the chance of each number remaining" with scenarios {
             1  32.72%    78.18%  #############
             2  21.81%   100.00%  ########
 
-    The chance that no errors remain is 45.45%: read again.
+    Standard: a chance of at least 95% that no errors remain.
+
+    Chapter     Found  Chance  Verdict
+    Whole book      2  45.45%  read again
+
+    Read again: Whole book
 
     """
   with_files(() => {
     expect run_command("ann bob --planted plants --ceiling 4")
       == CommandResult { exit_code: 1, stdout: expected }
+  })
+}
+
+test "each chapter is weighed by itself, and only those that fail are read again" with scenarios {
+  // In Storm, Ann's one catch is the planted error with a chance of 1 / 2 or 1 / 3.
+  expected = """
+    == Harbor (pages 1-2) ==
+    Marks: ann 2, bob 2
+    Found: 2 errors of at most 4, 2 by more than one reader
+
+    Remaining  Chance  Or fewer
+            0  66.66%    66.66%  ##########################
+            1  22.22%    88.88%  ########
+            2  11.11%   100.00%  ####
+
+    == Storm (pages 3-4) ==
+    Marks: ann 1, bob 0
+    Found: 0 errors of at most 1, 0 by more than one reader
+    Planted: 2, 1 caught (missed: page 4 line 9)
+
+    Remaining  Chance  Or fewer
+            0  60.00%    60.00%  ########################
+            1  40.00%   100.00%  ################
+
+    Standard: a chance of at least 61% that no errors remain.
+
+    Chapter  Found  Chance  Verdict
+    Harbor       2  66.66%  passes
+    Storm        0  60.00%  read again
+
+    Read again: Storm
+
+    """
+  with_files(() => {
+    arguments = "ann bob --planted plants --chapters contents --ceiling 1 --confidence"
+    expect run_command("{arguments} 61%") == CommandResult { exit_code: 1, stdout: expected }
+    expect run_command("{arguments} 67%").stdout.ends_with("Read again: Harbor; Storm\n")
+    passed = run_command("{arguments} 60%")
+    expect passed.exit_code == 0 and passed.stdout.ends_with("No further pass is needed.\n")
+  })
+}
+
+test "a mark or a planted error outside every chapter is refused" with scenarios {
+  with_files(() => {
+    write_file("cy", "page,line\n5,1\n")
+    expect run_command("ann cy --chapters contents --ceiling 9")
+      == refusal("cy: page 5 line 1 isn't in any chapter")
+    expect run_command("ann --planted cy --chapters contents --ceiling 9")
+      == refusal("the planted error at page 5 line 1 isn't in any chapter")
+  })
+}
+
+test "an undivided book has every page that a file can name" with scenarios {
+  with_files(() => {
+    write_file("cy", "page,line\n0,0\n{1 << 56},1\n")
+    expect run_command("cy --ceiling 9").stdout.contains("Found: 2 errors")
+  })
+}
+
+test "a title can't send codes to the terminal" with scenarios {
+  with_files(() => {
+    write_file("odd", "chapter,first_page,last_page\n\u{1b}[2J,1,9\n")
+    result = run_command("ann bob --chapters odd --ceiling 9")
+    expect result.exit_code == 1 and not result.stdout.contains("\u{1b}")
   })
 }
 
@@ -61,7 +130,7 @@ test "a confidence needs its percent sign, so that 0.95 isn't taken for 0.95%" w
 test "a ceiling below the number found is refused" with scenarios {
   with_files(() => {
     expect run_command("ann bob --ceiling 2")
-      == refusal("the ceiling is 2, but the readers have already found 3")
+      == refusal("Whole book: the ceiling is 2, but the readers have already found 3")
   })
 }
 

@@ -1,27 +1,57 @@
 // Words the results for the editor.
 import printf
 import unicode
+import ./chapters { Chapter }
 import ./marks { Marks }
 import ./odds { Chances, Odds }
-import ./standard { Standard, Verdict }
+import ./review { Review }
+import ./standard { Standard }
 
 // The length of the bar for a chance of 100%.
 const bar_length = 40
 
 // `names` has a name for each reader.
-pub fn write(
-  names: [Text],
-  marks: Marks,
-  odds: Odds,
-  standard: Standard,
-  verdict: Verdict,
-) -> Text {
+pub fn write(names: [Text], reviews: [Review], standard: Standard) -> Text {
   [
-    "Standard: a chance of at least {standard.confidence} that {goal(standard)}\n",
-    findings(names, marks, odds),
-    chances_table(odds),
-    "The chance that {goal(standard)} is {verdict.chance.percent()}: {advice(verdict)}.\n",
+    reviews.map(reviewed => details(names, reviewed)).join("\n"),
+    "Standard: a chance of at least {standard.confidence} that {goal(standard)}.\n",
+    summary(reviews),
+    recommendation(reviews),
   ].join("\n")
+}
+
+fn details(names: [Text], reviewed: Review) -> Text {
+  chapter = reviewed.chapter
+  pages = if chapter.is_whole_book() {
+    ""
+  } else {
+    " (pages {chapter.first_page}-{chapter.last_page})"
+  }
+
+  heading = "== {title(chapter)}{pages} ==\n"
+  heading + findings(names, reviewed.marks, reviewed.odds) + "\n" + chances_table(reviewed.odds)
+}
+
+fn title(chapter: Chapter) -> Text { printf.replace_control_chars(chapter.title) }
+
+fn summary(reviews: [Review]) -> Text {
+  var rows: List<List<Text>> = [["Chapter", "Found", "Chance", "Verdict"]]
+  for reviewed in reviews {
+    rows.push([
+      title(reviewed.chapter),
+      reviewed.odds.tally.found.with_commas(),
+      reviewed.verdict.chance.percent(),
+      if reviewed.verdict.passes { "passes" } else { "read again" },
+    ])
+  }
+
+  unicode.format_table(rows, [:left, :right, :right])
+}
+
+fn recommendation(reviews: [Review]) -> Text {
+  again = review.to_read_again(reviews)
+  if again.is_empty() { return "No further pass is needed.\n" }
+  "Read again: {again.map(title).join("; ")}\n"
 }
 
 fn goal(standard: Standard) -> Text {
@@ -30,10 +60,6 @@ fn goal(standard: Standard) -> Text {
     1 => "at most 1 error remains"
     else => "at most {standard.allowed.with_commas()} errors remain"
   }
-}
-
-fn advice(verdict: Verdict) -> Str {
-  if verdict.passes { "passes" } else { "read again" }
 }
 
 fn findings(names: [Text], marks: Marks, odds: Odds) -> Text {
