@@ -24,6 +24,12 @@ pub fn Fraction.is_at_least(self, other: Fraction) -> Bool {
   @numerator.mul(other.denominator).compare(other.numerator.mul(@denominator)) >= 0
 }
 
+// Returns 1 minus the fraction, which can't be above 1.
+pub fn Fraction.complement(self) -> Fraction {
+  numerator = @denominator.checked_sub(@numerator) else panic("a chance is at most 1")
+  Fraction { numerator, denominator: @denominator }
+}
+
 // Returns how many whole parts of size 1 / parts fit in the fraction.
 pub fn Fraction.whole_parts(self, parts: Size) -> Nat {
   claim result.value() * @denominator.value() <= @numerator.value() * parts

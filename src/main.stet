@@ -16,8 +16,9 @@ data Options {
   chapters: cli.File?,  // CSV with the columns chapter, first_page, last_page and perhaps ceiling
   // the most errors that a chapter could have, found or not, apart from planted ones
   ceiling: Size?,
-  allow: Size = 0,                                     // how many errors may remain in a chapter
+  allow: Size = 0,  // how many errors may remain in a chapter
   confidence: Confidence = standard.usual_confidence,  // how sure that has to be
+  all: Bool,  // give every number remaining its own row, however unlikely it is
 }
 
 type Readers = List<cli.File> where it.size > 0
@@ -103,7 +104,8 @@ fn run(options: Options) -> (Text, Bool) {
     fail input.Mistake { message: describe(problem, names) }
   }
 
-  (report.write(names, reviews, required), review.to_read_again(reviews).is_empty())
+  style = report.Style { lists_all: options.all }
+  (report.write(names, reviews, required, style), review.to_read_again(reviews).is_empty())
 }
 
 fn main() -> u8 {

@@ -87,6 +87,19 @@ test "each chapter is weighed by itself, and only those that fail are read again
   })
 }
 
+test "unlikely numbers share a row, unless all are asked for" with scenarios {
+  with_files(() => {
+    marks = "page,line\n" + List.filled_by(20, line => "1,{line}\n").join("")
+    write_file("cy", marks)
+    write_file("dee", marks)
+
+    // The chance of 4 or more is 0.011%, and that of 5 or more is 0.002%.
+    expect run_command("cy dee --ceiling 30").stdout.contains("     5-10  <0.01%   100.00%\n")
+    expect run_command("cy dee --ceiling 30 --all").stdout
+      .contains("        9  <0.01%    99.99%\n       10  <0.01%   100.00%\n")
+  })
+}
+
 test "a mark or a planted error outside every chapter is refused" with scenarios {
   with_files(() => {
     write_file("cy", "page,line\n5,1\n")

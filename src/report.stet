@@ -1,26 +1,31 @@
 // Words the results for the editor.
 import printf
 import unicode
+import ./bands { Band }
 import ./chapters { Chapter }
 import ./marks { Marks }
-import ./odds { Chances, Odds }
+import ./odds { Odds }
 import ./review { Review }
 import ./standard { Standard }
 
 // The length of the bar for a chance of 100%.
 const bar_length = 40
 
+pub data Style {
+  lists_all: Bool,  // whether even the least likely numbers get a row each
+}
+
 // `names` has a name for each reader.
-pub fn write(names: [Text], reviews: [Review], standard: Standard) -> Text {
+pub fn write(names: [Text], reviews: [Review], standard: Standard, style: Style) -> Text {
   [
-    reviews.map(reviewed => details(names, reviewed)).join("\n"),
+    reviews.map(reviewed => details(names, reviewed, style)).join("\n"),
     "Standard: a chance of at least {standard.confidence} that {goal(standard)}.\n",
     summary(reviews),
     recommendation(reviews),
   ].join("\n")
 }
 
-fn details(names: [Text], reviewed: Review) -> Text {
+fn details(names: [Text], reviewed: Review, style: Style) -> Text {
   chapter = reviewed.chapter
   pages = if chapter.is_whole_book() {
     ""
@@ -29,7 +34,10 @@ fn details(names: [Text], reviewed: Review) -> Text {
   }
 
   heading = "== {title(chapter)}{pages} ==\n"
-  heading + findings(names, reviewed.marks, reviewed.odds) + "\n" + chances_table(reviewed.odds)
+  heading
+    + findings(names, reviewed.marks, reviewed.odds)
+    + "\n"
+    + chances_table(reviewed.odds, style)
 }
 
 fn title(chapter: Chapter) -> Text { printf.replace_control_chars(chapter.title) }
@@ -88,23 +96,17 @@ fn planted_errors(marks: Marks) -> Text {
   text + "\n"
 }
 
-fn chances_table(odds: Odds) -> Text {
+fn chances_table(odds: Odds, style: Style) -> Text {
   var rows: List<List<Text>> = [["Remaining", "Chance", "Or fewer"]]
-  odds.each_number(chances => {
-    rows.push(chances_row(chances))
-    true
-  })
-
+  bands.each_band(odds, not style.lists_all, band => rows.push(band_row(band)))
   unicode.format_table(rows, [:right, :right, :right])
 }
 
-fn chances_row(chances: Chances) -> List<Text> {
-  var row: List<Text> = [
-    chances.remaining.with_commas(),
-    chances.exactly.percent(),
-    chances.at_most.percent(),
-  ]
-  bar = chances.exactly.whole_parts(bar_length).to_u64() else panic("a chance is at most 1")
+fn band_row(band: Band) -> List<Text> {
+  var numbers = band.fewest.with_commas()
+  if band.most > band.fewest { numbers.add("-{band.most.with_commas()}") }
+  var row: List<Text> = [numbers, band.chance.percent(), band.at_most.percent()]
+  bar = band.chance.whole_parts(bar_length).to_u64() else panic("a chance is at most 1")
   if bar > 0 { row.push("#".repeat(Int(bar))) }
   row
 }
