@@ -52,3 +52,10 @@ pub fn Fraction.percent(self) -> Text {
   split = divide(hundredths, nat(100))
   "{split.quotient}.{split.remainder.decimal().pad_start(2, '0')}%"
 }
+
+// Writes the fraction exactly, in its lowest terms.
+pub fn Fraction.lowest_terms(self) -> Text {
+  common = @numerator.gcd(@denominator)
+  (above, below) = (divide(@numerator, common).quotient, divide(@denominator, common).quotient)
+  if below == nat(1) { "{above}" } else { "{above}/{below}" }
+}

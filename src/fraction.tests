@@ -19,3 +19,9 @@ test "fractions that a float can't tell apart are compared exactly" {
   expect third.is_at_least(Fraction.of(1, 3))
   expect not just_under.is_at_least(Fraction.of(1, 3))
 }
+
+test "a fraction is written in its lowest terms" {
+  expect Fraction.of(18, 24).lowest_terms() == "3/4"
+  expect Fraction.of(7, 7).lowest_terms() == "1"
+  expect Fraction.of(0, 7).lowest_terms() == "0"
+}

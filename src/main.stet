@@ -19,6 +19,7 @@ data Options {
   allow: Size = 0,  // how many errors may remain in a chapter
   confidence: Confidence = standard.usual_confidence,  // how sure that has to be
   all: Bool,  // give every number remaining its own row, however unlikely it is
+  fractions: Bool,  // show chances as exact fractions, not as percentages rounded down
 }
 
 type Readers = List<cli.File> where it.size > 0
@@ -104,7 +105,7 @@ fn run(options: Options) -> (Text, Bool) {
     fail input.Mistake { message: describe(problem, names) }
   }
 
-  style = report.Style { lists_all: options.all }
+  style = report.Style { lists_all: options.all, shows_fractions: options.fractions }
   (report.write(names, reviews, required, style), review.to_read_again(reviews).is_empty())
 }
 

@@ -100,6 +100,20 @@ test "unlikely numbers share a row, unless all are asked for" with scenarios {
   })
 }
 
+test "the chances can be shown as exact fractions" with scenarios {
+  table_text = """
+    Remaining  Chance  Or fewer
+            0    5/11      5/11  ##################
+            1   18/55     43/55  #############
+            2   12/55         1  ########
+
+    """
+  with_files(() => {
+    printed = run_command("ann bob --planted plants --ceiling 4 --allow 1 --fractions").stdout
+    expect printed.contains(table_text) and printed.contains("43/55  read again")
+  })
+}
+
 test "a mark or a planted error outside every chapter is refused" with scenarios {
   with_files(() => {
     write_file("cy", "page,line\n5,1\n")

@@ -3,6 +3,7 @@ import printf
 import unicode
 import ./bands { Band }
 import ./chapters { Chapter }
+import ./fraction { Fraction }
 import ./marks { Marks }
 import ./odds { Odds }
 import ./review { Review }
@@ -12,7 +13,12 @@ import ./standard { Standard }
 const bar_length = 40
 
 pub data Style {
-  lists_all: Bool,  // whether even the least likely numbers get a row each
+  lists_all: Bool,        // whether even the least likely numbers get a row each
+  shows_fractions: Bool,  // in place of percentages
+}
+
+fn Style.show(self, chance: Fraction) -> Text {
+  if @shows_fractions { chance.lowest_terms() } else { chance.percent() }
 }
 
 // `names` has a name for each reader.
@@ -20,7 +26,7 @@ pub fn write(names: [Text], reviews: [Review], standard: Standard, style: Style)
   [
     reviews.map(reviewed => details(names, reviewed, style)).join("\n"),
     "Standard: a chance of at least {standard.confidence} that {goal(standard)}.\n",
-    summary(reviews),
+    summary(reviews, style),
     recommendation(reviews),
   ].join("\n")
 }
@@ -42,13 +48,13 @@ fn details(names: [Text], reviewed: Review, style: Style) -> Text {
 
 fn title(chapter: Chapter) -> Text { printf.replace_control_chars(chapter.title) }
 
-fn summary(reviews: [Review]) -> Text {
+fn summary(reviews: [Review], style: Style) -> Text {
   var rows: List<List<Text>> = [["Chapter", "Found", "Chance", "Verdict"]]
   for reviewed in reviews {
     rows.push([
       title(reviewed.chapter),
       reviewed.odds.tally.found.with_commas(),
-      reviewed.verdict.chance.percent(),
+      style.show(reviewed.verdict.chance),
       if reviewed.verdict.passes { "passes" } else { "read again" },
     ])
   }
@@ -98,14 +104,14 @@ fn planted_errors(marks: Marks) -> Text {
 
 fn chances_table(odds: Odds, style: Style) -> Text {
   var rows: List<List<Text>> = [["Remaining", "Chance", "Or fewer"]]
-  bands.each_band(odds, not style.lists_all, band => rows.push(band_row(band)))
+  bands.each_band(odds, not style.lists_all, band => rows.push(band_row(band, style)))
   unicode.format_table(rows, [:right, :right, :right])
 }
 
-fn band_row(band: Band) -> List<Text> {
+fn band_row(band: Band, style: Style) -> List<Text> {
   var numbers = band.fewest.with_commas()
   if band.most > band.fewest { numbers.add("-{band.most.with_commas()}") }
-  var row: List<Text> = [numbers, band.chance.percent(), band.at_most.percent()]
+  var row: List<Text> = [numbers, style.show(band.chance), style.show(band.at_most)]
   bar = band.chance.whole_parts(bar_length).to_u64() else panic("a chance is at most 1")
   if bar > 0 { row.push("#".repeat(Int(bar))) }
   row
