@@ -24,6 +24,13 @@ pub fn Fraction.is_at_least(self, other: Fraction) -> Bool {
   @numerator.mul(other.denominator).compare(other.numerator.mul(@denominator)) >= 0
 }
 
+pub fn Fraction.add(self, other: Fraction) -> Fraction {
+  Fraction {
+    numerator: @numerator.mul(other.denominator).add(other.numerator.mul(@denominator)),
+    denominator: @denominator.mul(other.denominator),
+  }
+}
+
 // Returns 1 minus the fraction, which can't be above 1.
 pub fn Fraction.complement(self) -> Fraction {
   numerator = @denominator.checked_sub(@numerator) else panic("a chance is at most 1")
@@ -51,6 +58,12 @@ pub fn Fraction.percent(self) -> Text {
   if hundredths.is_zero() and not @numerator.is_zero() { return "<0.01%" }
   split = divide(hundredths, nat(100))
   "{split.quotient}.{split.remainder.decimal().pad_start(2, '0')}%"
+}
+
+// Rounds to the nearest tenth, and a half goes up.
+pub fn Fraction.to_tenths(self) -> Text {
+  split = divide(@add(Fraction.of(1, 20)).whole_parts(10), nat(10))
+  "{split.quotient}.{split.remainder}"
 }
 
 // Writes the fraction exactly, in its lowest terms.

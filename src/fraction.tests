@@ -25,3 +25,9 @@ test "a fraction is written in its lowest terms" {
   expect Fraction.of(7, 7).lowest_terms() == "1"
   expect Fraction.of(0, 7).lowest_terms() == "0"
 }
+
+test "a sum is rounded to the nearest tenth" {
+  expect Fraction.of(1, 3).add(Fraction.of(25, 2)).to_tenths() == "12.8"
+  expect Fraction.of(199, 20).to_tenths() == "10.0"
+  expect Fraction.of(49, 1000).to_tenths() == "0.0"
+}

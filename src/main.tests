@@ -36,8 +36,8 @@ test "the report gives the chance of each number remaining" with scenarios {
 
     Standard: a chance of at least 95% that no errors remain.
 
-    Chapter     Found  Chance  Verdict
-    Whole book      2  45.45%  read again
+    Chapter     Found  Expected left  Chance  Verdict
+    Whole book      2            0.8  45.45%  read again
 
     Read again: Whole book
 
@@ -71,9 +71,10 @@ test "each chapter is weighed by itself, and only those that fail are read again
 
     Standard: a chance of at least 61% that no errors remain.
 
-    Chapter  Found  Chance  Verdict
-    Harbor       2  66.66%  passes
-    Storm        0  60.00%  read again
+    Chapter       Found  Expected left  Chance  Verdict
+    Harbor            2            0.4  66.66%  passes
+    Storm             0            0.4  60.00%  read again
+    All chapters      2            0.8
 
     Read again: Storm
 

@@ -61,6 +61,7 @@ pub type Odds {
   pub readonly most_remaining: Size,
   pub readonly first_weight: Positive,
   pub readonly total_weight: Positive,
+  pub readonly expected: Fraction,  // the average number remaining, by these odds
 }
   // No weight lost anything by rounding.
   claim every remaining in 0..=@most_remaining {
@@ -86,7 +87,7 @@ pub fn weigh(tally: Tally, ceiling: Size) -> Odds {
   most_remaining = Size.of(ceiling - tally.found)
     else fail CeilingTooLow { ceiling, found: tally.found }
   first_weight = least_first_weight(tally, most_remaining)
-  var row = first_row(tally, first_weight)
+  var row = first_row(tally, first_weight), weighted_sum = nat(0)
   while row.remaining < most_remaining {
     invariant row.remaining <= most_remaining and row.is_right(tally, first_weight.value())
     invariant every fewer in 0..=row.remaining {
@@ -94,9 +95,11 @@ pub fn weigh(tally: Tally, ceiling: Size) -> Odds {
     }
 
     row = next_row(tally, first_weight, row)
+    weighted_sum = weighted_sum.add(row.weight.mul(nat(row.remaining)))
   }
 
-  Odds { tally, most_remaining, first_weight, total_weight: row.at_most }
+  expected = Fraction { numerator: weighted_sum, denominator: row.at_most }
+  Odds { tally, most_remaining, first_weight, total_weight: row.at_most, expected }
 }
 
 pub data Chances {

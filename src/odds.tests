@@ -97,7 +97,11 @@ test "the chances match a count of everything that the readers could have found"
     weights.push(matching * 216_000 / all)
   }
 
-  chances = every_chance(Tally { found, planted, catches: finds.map(ones) }, ceiling)
+  tally = Tally { found, planted, catches: finds.map(ones) }
+  errors_left = List.filled_by(weights.size, total => (total - found) * weights[total]).sum()
+  expect is_same(weigh(tally, ceiling).expected, Fraction.of(errors_left, weights.sum()))
+
+  chances = every_chance(tally, ceiling)
   expect chances.size == ceiling - found + 1
   for remaining, row in chances {
     total = found + remaining

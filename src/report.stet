@@ -49,17 +49,26 @@ fn details(names: [Text], reviewed: Review, style: Style) -> Text {
 fn title(chapter: Chapter) -> Text { printf.replace_control_chars(chapter.title) }
 
 fn summary(reviews: [Review], style: Style) -> Text {
-  var rows: List<List<Text>> = [["Chapter", "Found", "Chance", "Verdict"]]
+  var rows: List<List<Text>> = [["Chapter", "Found", "Expected left", "Chance", "Verdict"]]
   for reviewed in reviews {
     rows.push([
       title(reviewed.chapter),
       reviewed.odds.tally.found.with_commas(),
+      reviewed.odds.expected.to_tenths(),
       style.show(reviewed.verdict.chance),
       if reviewed.verdict.passes { "passes" } else { "read again" },
     ])
   }
 
-  unicode.format_table(rows, [:left, :right, :right])
+  if reviews.size > 1 { rows.push(totals(reviews)) }
+  unicode.format_table(rows, [:left, :right, :right, :right])
+}
+
+fn totals(reviews: [Review]) -> List<Text> {
+  var expected = Fraction.of(0, 1)
+  for reviewed in reviews { expected = expected.add(reviewed.odds.expected) }
+  found = reviews.sum(reviewed => reviewed.odds.tally.found)
+  ["All chapters", found.with_commas(), expected.to_tenths()]
 }
 
 fn recommendation(reviews: [Review]) -> Text {
