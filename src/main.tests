@@ -76,13 +76,14 @@ test "each chapter is weighed by itself, and only those that fail are read again
     Storm             0            0.4  60.00%  read again
     All chapters      2            0.8
 
-    Read again: Storm
+    Read again: Storm (pages 3-4)
 
     """
   with_files(() => {
     arguments = "ann bob --planted plants --chapters contents --ceiling 1 --confidence"
     expect run_command("{arguments} 61%") == CommandResult { exit_code: 1, stdout: expected }
-    expect run_command("{arguments} 67%").stdout.ends_with("Read again: Harbor; Storm\n")
+    expect run_command("{arguments} 67%").stdout
+      .ends_with("Read again: Harbor (pages 1-2); Storm (pages 3-4)\n")
     passed = run_command("{arguments} 60%")
     expect passed.exit_code == 0 and passed.stdout.ends_with("No further pass is needed.\n")
   })

@@ -32,21 +32,19 @@ pub fn write(names: [Text], reviews: [Review], standard: Standard, style: Style)
 }
 
 fn details(names: [Text], reviewed: Review, style: Style) -> Text {
-  chapter = reviewed.chapter
-  pages = if chapter.is_whole_book() {
-    ""
-  } else {
-    " (pages {chapter.first_page}-{chapter.last_page})"
-  }
-
-  heading = "== {title(chapter)}{pages} ==\n"
-  heading
-    + findings(names, reviewed.marks, reviewed.odds)
-    + "\n"
-    + chances_table(reviewed.odds, style)
+  [
+    "== {title_and_pages(reviewed.chapter)} ==",
+    findings(names, reviewed.marks, reviewed.odds),
+    chances_table(reviewed.odds, style),
+  ].join("\n")
 }
 
 fn title(chapter: Chapter) -> Text { printf.replace_control_chars(chapter.title) }
+
+fn title_and_pages(chapter: Chapter) -> Text {
+  if chapter.is_whole_book() { return title(chapter) }
+  "{title(chapter)} (pages {chapter.first_page}-{chapter.last_page})"
+}
 
 fn summary(reviews: [Review], style: Style) -> Text {
   var rows: List<List<Text>> = [["Chapter", "Found", "Expected left", "Chance", "Verdict"]]
@@ -74,7 +72,7 @@ fn totals(reviews: [Review]) -> List<Text> {
 fn recommendation(reviews: [Review]) -> Text {
   again = review.to_read_again(reviews)
   if again.is_empty() { return "No further pass is needed.\n" }
-  "Read again: {again.map(title).join("; ")}\n"
+  "Read again: {again.map(title_and_pages).join("; ")}\n"
 }
 
 fn goal(standard: Standard) -> Text {
