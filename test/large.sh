@@ -1,0 +1,26 @@
+#!/bin/sh
+# Runs the built program on far more than a real book has.
+set -eu
+
+# Every line of 5,000 pages has an error. Each reader misses a different one in a hundred.
+for reader in 0 1 2; do
+  awk -v reader=$reader 'BEGIN {
+    print "page,line"
+    for (n = 0; n < 200000; n++) if (n % 100 != reader) print int(n / 40) + 1 "," n % 40 + 1
+  }' > reader$reader.csv
+done
+
+awk 'BEGIN {
+  print "chapter,first_page,last_page"
+  for (n = 0; n < 200; n++) print "Chapter " n + 1 "," n * 25 + 1 "," n * 25 + 25
+}' > chapters.csv
+
+"$PROGRAM" reader0.csv reader1.csv reader2.csv --chapters chapters.csv --ceiling 3000 > out
+grep -q '^All chapters  *200,000 ' out
+grep -q '^No further pass is needed' out
+
+# A very high ceiling leaves the odds of readers who agree all but unchanged.
+head -n 101 reader0.csv > ann.csv
+cp ann.csv bob.csv
+"$PROGRAM" ann.csv bob.csv --ceiling 100000 > out
+grep -q '^Whole book  *100  *0.0  99.00%  passes' out
