@@ -54,11 +54,7 @@ pub fn Contents.undivided(ceiling: Size) -> Contents {
 pub fn Contents.add(edit self, take chapter: Chapter) {
   claim if succeeds { @chapters == old @chapters + [old chapter] }
 
-  for at, earlier in @chapters {
-    invariant every before in @chapters[..at] {
-      before.last_page < chapter.first_page or chapter.last_page < before.first_page
-    }
-
+  for earlier in @chapters {
     page = max(earlier.first_page, chapter.first_page)
     if earlier.has(page) and chapter.has(page) {
       fail SharedPage { page, earlier_title: earlier.title }

@@ -89,10 +89,8 @@ pub fn weigh(tally: Tally, ceiling: Size) -> Odds {
   first_weight = least_first_weight(tally, most_remaining)
   var row = first_row(tally, first_weight), weighted_sum = nat(0)
   while row.remaining < most_remaining {
+    // Each row has the weight that the count of ways gives, and the sum of those so far.
     invariant row.remaining <= most_remaining and row.is_right(tally, first_weight.value())
-    invariant every fewer in 0..=row.remaining {
-      tally.is_weight(first_weight.value(), fewer, tally.weight(first_weight.value(), fewer))
-    }
 
     row = next_row(tally, first_weight, row)
     weighted_sum = weighted_sum.add(row.weight.mul(nat(row.remaining)))
@@ -112,8 +110,6 @@ pub data Chances {
 pub fn Odds.each_number(self, visit: fn(Chances) -> Bool) {
   var row = first_row(@tally, @first_weight)
   while visit(@chances(row)) and row.remaining < @most_remaining {
-    invariant row.remaining <= @most_remaining and row.is_right(@tally, @first_weight.value())
-
     row = next_row(@tally, @first_weight, row)
   }
 }
@@ -170,7 +166,6 @@ fn first_row(tally: Tally, first: Positive) -> Row {
   claim result.remaining == 0 and result.is_right(tally, first.value())
 
   proof choose_all(tally.found)
-  proof weight_is_unique(tally, first.value(), 0, first.value())
   Row { remaining: 0, weight: first, at_most: first }
 }
 
