@@ -22,3 +22,19 @@
 5. A chapter passes only when its exact chance meets my standard, and every other chapter is
    recommended for another reading.
 6. A printed chance is never higher than the exact one, so I'm never told 100% while there's doubt.
+
+## Other rules
+- A mark that's one line away from another, or from a planted error, is a different error.
+- Pages and lines are whole numbers from 0, so pages with Roman numerals have to be renumbered.
+- Files are UTF-8, with a first row that names the columns. Case doesn't matter there, and a space
+  may stand for an underscore. Other columns and empty rows are ignored, and cells may be separated
+  by commas, semicolons, tabs or bars.
+- A reader with no marks in a chapter doesn't change its odds, so readers may skip whole chapters.
+- A mark or a planted error that's in no chapter is refused, and so are chapters that share a page.
+  Chapters may leave gaps and come in any order, and are reported in that order.
+- One file can't be given as two readers, or as a reader and the planted errors. Two files with the
+  same contents are two readers who agree.
+- A planted error that nobody caught is listed, but isn't among the errors that remain.
+- `--confidence` needs its percent sign, so that 0.95 is never taken for 0.95%.
+- "Expected left" is the average number remaining, to the nearest tenth, and has no say in a verdict.
+- After a mistake in the input, no report is printed, even for the chapters that it doesn't touch.
