@@ -55,8 +55,7 @@ Proved, for whatever marks, chapters and standard were read:
 - The errors found are exactly the places that some reader marked and that weren't planted, each
   counted once. Whenever there's a verdict, every mark is in one chapter and no other.
 - The totals that are weighed run from the number found to the ceiling. A lower ceiling is refused.
-- The weights are in exactly the proportions above, and the chances add up to 1. This relies on some
-  divisions leaving no remainder, which is checked on every call.
+- The weights are in exactly the proportions above, and the chances add up to 1.
 - A chapter passes if and only if its exact chance meets the standard. A standard of 100% is never
   met while the ceiling leaves room for too many errors.
 - The chapters to read again are just those that don't pass.

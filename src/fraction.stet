@@ -37,6 +37,22 @@ pub fn Fraction.complement(self) -> Fraction {
   Fraction { numerator, denominator: @denominator }
 }
 
+// Returns the fraction in its lowest terms. The library's gcd is only tested, so the claim doesn't
+// rely on it: a factor is canceled only if it divides both parts.
+pub fn Fraction.reduced(numerator: Nat, denominator: Positive) -> Fraction {
+  claim result.numerator.value() * denominator.value()
+    == numerator.value() * result.denominator.value()
+
+  if Positive.of(numerator.gcd(denominator)) is some(common) {
+    (above, below) = (divide(numerator, common), divide(denominator, common))
+    if above.remainder.is_zero() and below.remainder.is_zero() {
+      return Fraction { numerator: above.quotient, denominator: below.quotient }
+    }
+  }
+
+  Fraction { numerator, denominator }
+}
+
 // Returns how many whole parts of size 1 / parts fit in the fraction.
 pub fn Fraction.whole_parts(self, parts: Size) -> Nat {
   claim result.value() * @denominator.value() <= @numerator.value() * parts
@@ -68,7 +84,6 @@ pub fn Fraction.to_tenths(self) -> Text {
 
 // Writes the fraction exactly, in its lowest terms.
 pub fn Fraction.lowest_terms(self) -> Text {
-  common = @numerator.gcd(@denominator)
-  (above, below) = (divide(@numerator, common).quotient, divide(@denominator, common).quotient)
+  Fraction { numerator: above, denominator: below } = Fraction.reduced(@numerator, @denominator)
   if below == nat(1) { "{above}" } else { "{above}/{below}" }
 }

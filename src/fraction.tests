@@ -26,6 +26,14 @@ test "a fraction is written in its lowest terms" {
   expect Fraction.of(0, 7).lowest_terms() == "0"
 }
 
+test "reducing leaves no common factor, however long it is" (above: u16, below: u16, factor: u64) {
+  long_factor = Nat.from_u64(factor).add(nat(1)).pow(5)
+  (numerator, denominator) = (Int(above), Int(below) + 1)
+  common = numerator.gcd(denominator)
+  expect Fraction.reduced(nat(numerator).mul(long_factor), nat(denominator).mul(long_factor))
+    == Fraction.of(numerator / common, denominator / common)
+}
+
 test "a sum is rounded to the nearest tenth" {
   expect Fraction.of(1, 3).add(Fraction.of(25, 2)).to_tenths() == "12.8"
   expect Fraction.of(199, 20).to_tenths() == "10.0"

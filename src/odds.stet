@@ -50,6 +50,11 @@ pub spec fn Tally.weight(self, first: Int, remaining: Int) -> Int {
   first * @all_ways(0) * @overlap_ways(remaining) / @all_ways(remaining)
 }
 
+// No weight up to that for `most` loses anything by rounding.
+pub spec fn Tally.has_whole_weights(self, first: Int, most: Int) -> Bool {
+  every remaining in 0..=most { @is_weight(first, remaining, @weight(first, remaining)) }
+}
+
 pub spec fn Tally.weight_of_at_most(self, first: Int, remaining: Int) -> Int {
   range_list(0, remaining + 1).sum(fewer => @weight(first, fewer))
 }
@@ -63,14 +68,7 @@ pub type Odds {
   pub readonly total_weight: Positive,
   pub readonly expected: Fraction,  // the average number remaining, by these odds
 }
-  // No weight lost anything by rounding.
-  claim every remaining in 0..=@most_remaining {
-    @tally.is_weight(
-      @first_weight.value(),
-      remaining,
-      @tally.weight(@first_weight.value(), remaining),
-    )
-  }
+  claim @tally.has_whole_weights(@first_weight.value(), @most_remaining)
   // The chances add up to 1.
   claim @total_weight.value() == @tally.weight_of_at_most(@first_weight.value(), @most_remaining)
 
@@ -171,30 +169,24 @@ fn first_row(tally: Tally, first: Positive) -> Row {
 
 fn next_row(tally: Tally, first: Positive, row: Row) -> Row {
   proved require row.is_right(tally, first.value())
+  proved require tally.has_whole_weights(first.value(), row.remaining + 1)
   claim result.remaining == row.remaining + 1 and result.is_right(tally, first.value())
 
   ratio = ratio_to_next(tally, row.remaining)
-  division = divide(row.weight.mul(ratio.numerator), ratio.denominator)
-  if not division.remainder.is_zero() { panic("the first weight makes the others whole numbers") }
-  weight = division.quotient
-  proof next_weight(
-    tally,
-    first.value(),
-    row.remaining,
-    row.weight.value(),
-    weight.value(),
-    ratio.numerator.value(),
-    ratio.denominator.value(),
-  )
-  proof weight_is_unique(tally, first.value(), row.remaining + 1, weight.value())
+  proof leaves_no_remainder(tally, first.value(), row.remaining, ratio)
+  weight = divide(row.weight.mul(ratio.numerator), ratio.denominator).quotient
   Row { remaining: row.remaining + 1, at_most: row.at_most.add(weight), weight }
+}
+
+spec fn Tally.is_ratio_to_next(self, remaining: Int, ratio: Fraction) -> Bool {
+  ratio.numerator.value() * (@all_ways(remaining + 1) * @overlap_ways(remaining))
+    == ratio.denominator.value() * (@all_ways(remaining) * @overlap_ways(remaining + 1))
 }
 
 // How many times likelier the marks are if one more error remains. It follows from
 // choose(n + 1, k) / choose(n, k) = (n + 1) / (n + 1 - k).
 fn ratio_to_next(tally: Tally, remaining: Size) -> Fraction {
-  claim result.numerator.value() * (tally.all_ways(remaining + 1) * tally.overlap_ways(remaining))
-    == result.denominator.value() * (tally.all_ways(remaining) * tally.overlap_ways(remaining + 1))
+  claim tally.is_ratio_to_next(remaining, result)
 
   total = tally.found + remaining
   pool = total + tally.planted
@@ -221,16 +213,23 @@ fn ratio_to_next(tally: Tally, remaining: Size) -> Fraction {
   Fraction { numerator, denominator }
 }
 
-// Finds the least first weight that makes all the later ones whole numbers. `next_row` checks that
-// it does.
+// Finds the least first weight that makes all the later ones whole numbers.
 fn least_first_weight(tally: Tally, most_remaining: Size) -> Positive {
-  var first = nat(1), weight = nat(1)
+  claim tally.has_whole_weights(result.value(), most_remaining)
+
+  var first: Positive = nat(1), weight = nat(1)
+  proof choose_all(tally.found)
   for remaining in 0..most_remaining {
+    invariant tally.has_whole_weights(first.value(), remaining)
+    invariant tally.is_weight(first.value(), remaining, weight.value())
+
     ratio = ratio_to_next(tally, remaining)
-    product = weight.mul(ratio.numerator)
-    common = product.gcd(ratio.denominator)
-    first = first.mul(divide(ratio.denominator, common).quotient)
-    weight = divide(product, common).quotient
+    next = Fraction.reduced(weight.mul(ratio.numerator), ratio.denominator)
+
+    // Scaling every weight by the next one's denominator makes that a whole number too.
+    proof scale_weights(tally, first.value(), remaining, weight.value(), ratio, next)
+    first = first.mul(next.denominator)
+    weight = next.numerator
   }
 
   first

@@ -56,6 +56,82 @@ proof fn weight_is_unique(tally: Tally, first: Int, remaining: Int, weight: Int)
   claim weight == tally.weight(first, remaining)
 }
 
+// If the next weight is a whole number, multiplying by the ratio gives just that number.
+proof fn leaves_no_remainder(tally: Tally, first: Int, remaining: Int, ratio: Fraction) {
+  spec weight = tally.weight(first, remaining)
+  spec next = tally.weight(first, remaining + 1)
+  spec above = ratio.numerator.value()
+  spec below = ratio.denominator.value()
+
+  require remaining >= 0, first > 0, tally.is_ratio_to_next(remaining, ratio)
+  require tally.is_weight(first, remaining, weight), tally.is_weight(first, remaining + 1, next)
+
+  claim weight * above == next * below
+  claim weight * above / below == next
+
+  scale = first * tally.all_ways(0)
+  (all, next_all) = (tally.all_ways(remaining), tally.all_ways(remaining + 1))
+  (ways, next_ways) = (tally.overlap_ways(remaining), tally.overlap_ways(remaining + 1))
+  multiply_both_sides(weight * all, scale * ways, below * next_ways)
+  multiply_both_sides(next * next_all, scale * next_ways, below * ways)
+  multiply_both_sides(above * (next_all * ways), below * (all * next_ways), weight)
+  prove next_all * ways > 0
+  cancel(next_all * ways, weight * above, next * below)
+}
+
+proof fn cancel(factor: Int, a: Int, b: Int) {
+  require factor > 0, factor * a == factor * b
+  claim a == b
+}
+
+proof fn scale_weight(tally: Tally, first: Int, remaining: Int, weight: Int, factor: Int) {
+  require remaining >= 0, first > 0, factor > 0, tally.is_weight(first, remaining, weight)
+  claim tally.is_weight(first * factor, remaining, weight * factor)
+  claim tally.weight(first * factor, remaining) == weight * factor
+
+  prove tally.is_weight(first * factor, remaining, weight * factor)
+
+  weight_is_unique(tally, first * factor, remaining, weight * factor)
+}
+
+proof fn scale_weights(
+  tally: Tally,
+  first: Int,
+  remaining: Int,
+  weight: Int,
+  ratio: Fraction,
+  next: Fraction,
+) {
+  spec factor = next.denominator.value()
+
+  require remaining >= 0, first > 0, tally.has_whole_weights(first, remaining)
+  require tally.is_weight(first, remaining, weight), tally.is_ratio_to_next(remaining, ratio)
+  require next.numerator.value() * ratio.denominator.value()
+    == weight * ratio.numerator.value() * factor
+
+  claim tally.is_weight(first * factor, remaining + 1, next.numerator.value())
+  claim tally.has_whole_weights(first * factor, remaining + 1)
+
+  scaled = first * factor
+  prove every earlier in 0..=remaining {
+    tally.is_weight(scaled, earlier, tally.weight(scaled, earlier))
+  } by {
+    scale_weight(tally, first, earlier, tally.weight(first, earlier), factor)
+  }
+
+  scale_weight(tally, first, remaining, weight, factor)
+  next_weight(
+    tally,
+    scaled,
+    remaining,
+    weight * factor,
+    next.numerator.value(),
+    ratio.numerator.value(),
+    ratio.denominator.value(),
+  )
+  weight_is_unique(tally, scaled, remaining + 1, next.numerator.value())
+}
+
 // Every number up to the ceiling has some weight.
 proof fn weight_grows(odds: Odds, fewer: Int, more: Int) {
   require 0 <= fewer <= more <= odds.most_remaining
