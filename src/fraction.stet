@@ -10,6 +10,11 @@ pub fn nat(n: Size) -> Nat {
   Nat.from_u64(u64(n))
 }
 
+// Whether the fraction is `numerator / denominator`, in whatever terms.
+pub spec fn Fraction.equals(self, numerator: Int, denominator: Int) -> Bool {
+  @numerator.value() * denominator == numerator * @denominator.value()
+}
+
 pub fn Fraction.of(numerator: Size, denominator: Size) -> Fraction {
   require denominator > 0
 
@@ -40,8 +45,7 @@ pub fn Fraction.complement(self) -> Fraction {
 // Returns the fraction in its lowest terms. The library's gcd is only tested, so the claim doesn't
 // rely on it: a factor is canceled only if it divides both parts.
 pub fn Fraction.reduced(numerator: Nat, denominator: Positive) -> Fraction {
-  claim result.numerator.value() * denominator.value()
-    == numerator.value() * result.denominator.value()
+  claim result.equals(numerator.value(), denominator.value())
 
   if Positive.of(numerator.gcd(denominator)) is some(common) {
     (above, below) = (divide(numerator, common), divide(denominator, common))

@@ -59,6 +59,11 @@ pub spec fn Tally.weight_of_at_most(self, first: Int, remaining: Int) -> Int {
   range_list(0, remaining + 1).sum(fewer => @weight(first, fewer))
 }
 
+// Adds up each number from 0 to `most`, times its weight.
+pub spec fn Tally.weighted_sum(self, first: Int, most: Int) -> Int {
+  range_list(0, most + 1).sum(remaining => remaining * @weight(first, remaining))
+}
+
 // The weights are whole numbers whose length grows with the ceiling, so they aren't stored. Each
 // one is worked out from the one before when it's needed.
 pub type Odds {
@@ -71,6 +76,10 @@ pub type Odds {
   claim @tally.has_whole_weights(@first_weight.value(), @most_remaining)
   // The chances add up to 1.
   claim @total_weight.value() == @tally.weight_of_at_most(@first_weight.value(), @most_remaining)
+  // The expected number is the average by those chances, so it's never more than could remain.
+  claim @expected.numerator.value() == @tally.weighted_sum(@first_weight.value(), @most_remaining)
+    and @expected.denominator == @total_weight
+  claim @expected.numerator.value() <= @most_remaining * @expected.denominator.value()
 
 pub data CeilingTooLow { ceiling: Size, found: Size }
 
@@ -89,6 +98,8 @@ pub fn weigh(tally: Tally, ceiling: Size) -> Odds {
   while row.remaining < most_remaining {
     // Each row has the weight that the count of ways gives, and the sum of those so far.
     invariant row.remaining <= most_remaining and row.is_right(tally, first_weight.value())
+    invariant weighted_sum.value() == tally.weighted_sum(first_weight.value(), row.remaining)
+    invariant weighted_sum.value() <= row.remaining * row.at_most.value()
 
     row = next_row(tally, first_weight, row)
     weighted_sum = weighted_sum.add(row.weight.mul(nat(row.remaining)))
