@@ -1,5 +1,8 @@
 // Exact fractions of any size, and the ways that a report shows them.
+part proofs/fraction
+
 import big { Nat }
+import ./numerals
 
 pub data Fraction { numerator: Nat, denominator: Positive }
 pub type Positive = Nat where not it.is_zero()
@@ -30,6 +33,11 @@ pub fn Fraction.is_at_least(self, other: Fraction) -> Bool {
 }
 
 pub fn Fraction.add(self, other: Fraction) -> Fraction {
+  claim result.numerator.value()
+    == @numerator.value() * other.denominator.value()
+      + other.numerator.value() * @denominator.value()
+  claim result.denominator.value() == @denominator.value() * other.denominator.value()
+
   Fraction {
     numerator: @numerator.mul(other.denominator).add(other.numerator.mul(@denominator)),
     denominator: @denominator.mul(other.denominator),
@@ -74,20 +82,35 @@ pub fn divide(dividend: Nat, divisor: Positive) -> big.NatDivision {
 
 // Rounds down, so that a chance never looks better than it is, and only a certainty is 100.00%.
 pub fn Fraction.percent(self) -> Text {
+  claim numerals.is_percentage_for(result, @numerator.value(), @denominator.value())
+  claim if result == "100.00%" { @numerator.value() >= @denominator.value() } by {
+    percentage_reads_back(100, 0)
+  }
+
+  claim if result == "0.00%" { @numerator.value() == 0 } by { percentage_reads_back(0, 0) }
+
   hundredths = @whole_parts(10_000)
   if hundredths.is_zero() and not @numerator.is_zero() { return "<0.01%" }
   split = divide(hundredths, nat(100))
+  proof percentage_reads_back(split.quotient.value(), split.remainder.value())
   "{split.quotient}.{split.remainder.decimal().pad_start(2, '0')}%"
 }
 
 // Rounds to the nearest tenth, and a half goes up.
 pub fn Fraction.to_tenths(self) -> Text {
+  claim numerals.is_tenths_for(result, @numerator.value(), @denominator.value())
+
   split = divide(@add(Fraction.of(1, 20)).whole_parts(10), nat(10))
+  proof tenths_read_back(split.quotient.value(), split.remainder.value())
   "{split.quotient}.{split.remainder}"
 }
 
 // Writes the fraction exactly, in its lowest terms.
 pub fn Fraction.lowest_terms(self) -> Text {
+  claim numerals.is_fraction_for(result, @numerator.value(), @denominator.value())
+
   Fraction { numerator: above, denominator: below } = Fraction.reduced(@numerator, @denominator)
+  proof fraction_reads_back(above.value(), below.value())
+  proof below.equals_by_value(nat(1))
   if below == nat(1) { "{above}" } else { "{above}/{below}" }
 }

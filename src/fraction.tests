@@ -1,3 +1,5 @@
+import decimal
+
 test "a percentage is rounded down" {
   expect Fraction.of(2, 3).percent() == "66.66%"
   expect Fraction.of(1, 4).percent() == "25.00%"
@@ -10,6 +12,16 @@ test "only a certainty is 100%, and only an impossibility is 0%" {
   expect Fraction.of(999_999_999, 1_000_000_000).percent() == "99.99%"
   expect Fraction.of(1, 10_001).percent() == "<0.01%"
   expect Fraction.of(0, 7).percent() == "0.00%"
+}
+
+type Hundredths = Int where 2 <= it <= 10_000
+
+test "a chance a hair below a percentage is shown as the one before" (hundredths: Hundredths) {
+  hair = nat(10).pow(40)
+  exact = Fraction { numerator: nat(hundredths).mul(hair), denominator: nat(10_000).mul(hair) }
+  just_under = Fraction { ..exact, denominator: exact.denominator.add(nat(1)) }
+  expect exact.percent() == "{decimal.text(hundredths, 2)}%"
+  expect just_under.percent() == "{decimal.text(hundredths - 1, 2)}%"
 }
 
 test "fractions that a float can't tell apart are compared exactly" {
