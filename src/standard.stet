@@ -1,19 +1,33 @@
 // The editor's standard, and whether some odds meet it.
 import big { Nat }
 import ./fraction { Fraction, nat }
+import ./numerals
 import ./odds { Odds }
 
 // A percentage from 0 to 100, with as many decimal places as the editor gave.
-pub type Confidence { pub readonly chance: Fraction, written: Text }
+pub type Confidence { pub readonly chance: Fraction, pub readonly written: Text }
+  // The chance that decides is exactly the percentage that the report quotes.
+  claim numerals.percentage_value(@written) is some(typed)
+    and @chance.numerator.value() == typed.numerator
+    and @chance.denominator.value() == typed.denominator
+  claim @chance.numerator.value() <= @chance.denominator.value()
 
 pub const usual_confidence = Confidence { chance: Fraction.of(95, 100), written: "95%" }
 
 pub Confidence is Shown, FromText {
   misfit = "must be a percentage from 0% to 100%, such as 95% or 99.5%"
 
-  fn text(self) -> Text { @written }
+  fn text(self) -> Text {
+    claim result == @written
+
+    @written
+  }
 
   fn read(text: Str) -> Confidence? {
+    claim (result is not none)
+      == (numerals.percentage_value(text) is some(typed) and typed.numerator <= typed.denominator)
+    claim if result is some(confidence) { confidence.written == text }
+
     (whole, after_point) = (try text.strip_suffix("%")).cut('.')
     decimals = after_point else ""
     chance = Fraction {
