@@ -34,17 +34,36 @@ pub fn Marks.found(self) -> Set<Place> {
 
 // The planted errors that nobody marked, in the order of the book.
 pub fn Marks.missed_plants(self) -> List<Place> {
+  claim every place: Place {
+    result.has(place) == (@planted.has(place) and not @readers.any(reader => reader.has(place)))
+  }
+
+  claim result.all_distinct(place => place)
+
   missed = @planted.keys().filter(place => @finders(place) == 0)
+  prove every place: Place { @planted.keys().has(place) == @planted.has(place) }
+  prove every place: Place {
+    (@finders(place) == 0) == not @readers.any(reader => reader.has(place))
+  }
+
+  prove every place: Place {
+    missed.has(place) == (@planted.has(place) and @finders(place) == 0)
+  }
+
   missed.sorted_by(place => (place.page, place.line))
 }
 
 pub fn Marks.tally(self) -> Tally {
+  claim never panics
   claim result.found == @found().size and result.planted == @planted.size
   claim result.catches == @readers.map(reader => reader.size)
 
-  Tally {
-    found: @found().size,
-    planted: @planted.size,
-    catches: @readers.map(reader => reader.size),
+  found = @found()
+
+  // Every mark is either found or planted, so no reader caught more than the two together.
+  prove every reader in @readers { reader.size <= found.size + @planted.size } by {
+    pigeonhole(reader.keys(), place => place, found.keys() + @planted.keys())
   }
+
+  Tally { found: found.size, planted: @planted.size, catches: @readers.map(reader => reader.size) }
 }
