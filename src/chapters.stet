@@ -10,7 +10,11 @@ pub data Chapter {
   ceiling: Size,  // the most errors of its own that it could have
 } where first_page <= last_page
 
-pub fn Chapter.has(self, page: Size) -> Bool { @first_page <= page <= @last_page }
+pub fn Chapter.has(self, page: Size) -> Bool {
+  claim result == (@first_page <= page and page <= @last_page)
+
+  @first_page <= page <= @last_page
+}
 
 pub fn Chapter.is_whole_book(self) -> Bool { @first_page == 0 and @last_page == last_possible_page }
 
@@ -43,7 +47,15 @@ pub data SharedPage { page: Size, earlier_title: Text }
 pub fn Contents.new() -> Contents { Contents {} }
 
 // A book that isn't divided is weighed as one chapter, which has every page.
+pub spec fn Contents.is_undivided(self, ceiling: Size) -> Bool {
+  @chapters.size == 1
+    and @chapters[0].ceiling == ceiling
+    and every page: Size { @chapters[0].has(page) }
+}
+
 pub fn Contents.undivided(ceiling: Size) -> Contents {
+  claim result.is_undivided(ceiling)
+
   Contents {
     chapters: [
       Chapter { title: "Whole book", first_page: 0, last_page: last_possible_page, ceiling },
@@ -52,7 +64,12 @@ pub fn Contents.undivided(ceiling: Size) -> Contents {
 }
 
 pub fn Contents.add(edit self, take chapter: Chapter) {
-  claim if succeeds { @chapters == old @chapters + [old chapter] }
+  spec added = old chapter
+  claim fails == (old @chapters).any(earlier => {
+    earlier.first_page <= added.last_page and added.first_page <= earlier.last_page
+  })
+
+  claim @chapters == if succeeds { old @chapters + [added] } else { old @chapters }
 
   for earlier in @chapters {
     page = max(earlier.first_page, chapter.first_page)
@@ -68,6 +85,9 @@ pub fn Contents.add(edit self, take chapter: Chapter) {
 pub fn Contents.find_stray(self, places: Set<Place>) -> Place? {
   claim (result is none)
     == every place in places { @chapters.any(chapter => chapter.has(place.page)) }
+  claim if result is some(place) {
+    places.has(place) and not @chapters.any(chapter => chapter.has(place.page))
+  }
 
   for place in places {
     if not @chapters.any(chapter => chapter.has(place.page)) { return place }

@@ -85,6 +85,7 @@ pub data CeilingTooLow { ceiling: Size, found: Size }
 
 pub fn weigh(tally: Tally, ceiling: Size) -> Odds {
   claim fails == (ceiling < tally.found)
+  claim if fails CeilingTooLow(refusal) { refusal.found == tally.found }
 
   // The totals that are weighed run from the number found to the ceiling.
   claim if succeeds {

@@ -12,21 +12,30 @@ pub type Problem =
   | ceiling_too_low(chapter: Chapter, found: Size)
 
 pub fn review_book(marks: Marks, contents: Contents, standard: Standard) -> List<Review> {
-  // No mark goes uncounted for lack of a chapter.
-  claim if succeeds {
-    every reader in marks.readers { contents.find_stray(reader) is none }
+  // A book is refused if a mark would go uncounted for lack of a chapter, or if more was found than
+  // a ceiling allows. Every other book gets its verdicts.
+  claim succeeds
+    == (every reader in marks.readers { contents.find_stray(reader) is none }
       and contents.find_stray(marks.planted) is none
+      and every chapter in contents.chapters {
+        chapter.share(marks).found().size <= chapter.ceiling
+      })
+
+  // The reason that's given is true.
+  claim if fails Problem.stray_mark(reader, place) {
+    reader < marks.readers.size and contents.find_stray(marks.readers[reader]) == place
+  }
+
+  claim if fails Problem.stray_plant(place) { contents.find_stray(marks.planted) == place }
+  claim if fails Problem.ceiling_too_low(chapter, found) {
+    contents.chapters.has(chapter)
+      and found == chapter.share(marks).found().size
+      and found > chapter.ceiling
   }
 
   claim if succeeds {
     result.size == contents.chapters.size
-      and every at in 0..result.size { result[at].is_of(contents.chapters[at], standard) }
-  }
-
-  claim if succeeds {
-    every at in 0..result.size {
-      result[at].odds.tally == contents.chapters[at].share(marks).tally()
-    }
+      and every at in 0..result.size { result[at].is_of(marks, contents.chapters[at], standard) }
   }
 
   for at, reader in marks.readers {
@@ -37,11 +46,16 @@ pub fn review_book(marks: Marks, contents: Contents, standard: Standard) -> List
   contents.chapters.map(chapter => review_chapter(marks, chapter, standard))
 }
 
-// The review is of this chapter, up to its ceiling, and the verdict goes by the exact chance.
-pub spec fn Review.is_of(self, chapter: Chapter, standard: Standard) -> Bool {
+// The review is of this chapter and its share of the marks, up to its ceiling. The verdict has the
+// exact chance, and goes by it.
+pub spec fn Review.is_of(self, book_marks: Marks, chapter: Chapter, standard: Standard) -> Bool {
   required = standard.confidence.chance
   @chapter == chapter
+    and identical(@marks, chapter.share(book_marks))
+    and @odds.tally == @marks.tally()
     and @odds.tally.found + @odds.most_remaining == chapter.ceiling
+    and @verdict.chance.numerator.value() == @odds.weight_of_at_most(standard.allowed)
+    and @verdict.chance.denominator == @odds.total_weight
     and @verdict.passes
       == (@odds.weight_of_at_most(standard.allowed) * required.denominator.value()
         >= required.numerator.value() * @odds.total_weight.value())
@@ -49,9 +63,13 @@ pub spec fn Review.is_of(self, chapter: Chapter, standard: Standard) -> Bool {
 
 fn review_chapter(book_marks: Marks, chapter: Chapter, standard: Standard) -> Review {
   claim fails == (chapter.ceiling < chapter.share(book_marks).found().size)
-  claim if succeeds {
-    result.is_of(chapter, standard) and result.odds.tally == chapter.share(book_marks).tally()
+  claim if fails Problem(problem) {
+    problem is :ceiling_too_low(low, found)
+      and low == chapter
+      and found == chapter.share(book_marks).found().size
   }
+
+  claim if succeeds { result.is_of(book_marks, chapter, standard) }
 
   marks = chapter.share(book_marks)
   weighed = odds.weigh(marks.tally(), chapter.ceiling) catch e {
@@ -63,6 +81,10 @@ fn review_chapter(book_marks: Marks, chapter: Chapter, standard: Standard) -> Re
 
 pub fn to_read_again(reviews: [Review]) -> List<Chapter> {
   claim every review in reviews { review.verdict.passes or result.has(review.chapter) }
+  claim every chapter in result {
+    any review in reviews { review.chapter == chapter and not review.verdict.passes }
+  }
+
   claim result.size == reviews.count(review => not review.verdict.passes)
 
   reviews.filter(review => not review.verdict.passes).map(review => review.chapter)
