@@ -14,6 +14,12 @@ test "the unlikely numbers at each end share a row" {
   expect bands[1..bands.size - 1].all(band => band.fewest == band.most)
 }
 
+test "a chance of exactly 0.01% keeps its own row" {
+  // With no marks, each of the 10,000 numbers is as likely as the next.
+  unread = Tally { found: 0, planted: 0, catches: [0] }
+  expect all_bands(odds.weigh(unread, 9_999), true).size == 10_000
+}
+
 type Count = Int where 0 <= it <= 40
 
 test "the bands cover each number once, with the sum of those numbers' chances" (

@@ -20,6 +20,7 @@ pub spec fn Fraction.equals(self, numerator: Int, denominator: Int) -> Bool {
 
 pub fn Fraction.of(numerator: Size, denominator: Size) -> Fraction {
   require denominator > 0
+  claim result.numerator.value() == numerator and result.denominator.value() == denominator
 
   Fraction { numerator: nat(numerator), denominator: nat(denominator) }
 }
@@ -46,6 +47,9 @@ pub fn Fraction.add(self, other: Fraction) -> Fraction {
 
 // Returns 1 minus the fraction, which can't be above 1.
 pub fn Fraction.complement(self) -> Fraction {
+  claim result.numerator.value() == @denominator.value() - @numerator.value()
+  claim result.denominator == @denominator
+
   numerator = @denominator.checked_sub(@numerator) else panic("a chance is at most 1")
   Fraction { numerator, denominator: @denominator }
 }

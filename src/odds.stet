@@ -116,12 +116,32 @@ pub data Chances {
   at_most: Fraction,  // the chance that this many or fewer do
 }
 
-// Passes `visit` the chances for each number remaining, from 0 up, for as long as it returns true.
-pub fn Odds.each_number(self, visit: fn(Chances) -> Bool) {
-  var row = first_row(@tally, @first_weight)
-  while visit(@chances(row)) and row.remaining < @most_remaining {
-    row = next_row(@tally, @first_weight, row)
+pub spec fn Chances.are_of(self, odds: Odds) -> Bool {
+  @remaining <= odds.most_remaining
+    and @exactly.numerator.value() == odds.tally.weight(odds.first_weight.value(), @remaining)
+    and @at_most.numerator.value() == odds.weight_of_at_most(@remaining)
+    and @exactly.denominator == odds.total_weight
+    and @at_most.denominator == odds.total_weight
+}
+
+pub fn Odds.first_chances(self) -> Chances {
+  claim result.remaining == 0 and result.are_of(self)
+
+  @chances(first_row(@tally, @first_weight))
+}
+
+// The chances for one more remaining.
+pub fn Odds.next_chances(self, take chances: Chances) -> Chances {
+  proved require chances.are_of(self) and chances.remaining < @most_remaining
+  claim result.remaining == old chances.remaining + 1 and result.are_of(self)
+
+  row = Row {
+    remaining: chances.remaining,
+    weight: chances.exactly.numerator,
+    at_most: chances.at_most.numerator,
   }
+
+  @chances(next_row(@tally, @first_weight, row))
 }
 
 // The chance that no more than `allowed` errors remain.
@@ -151,11 +171,7 @@ pub spec fn Odds.weight_of_at_most(self, allowed: Int) -> Int {
 
 fn Odds.chances(self, row: Row) -> Chances {
   proved require row.remaining <= @most_remaining and row.is_right(@tally, @first_weight.value())
-  claim result.remaining <= @most_remaining
-  claim result.exactly.numerator.value() == @tally.weight(@first_weight.value(), result.remaining)
-  claim result.at_most.numerator.value()
-    == @tally.weight_of_at_most(@first_weight.value(), result.remaining)
-  claim result.exactly.denominator == @total_weight and result.at_most.denominator == @total_weight
+  claim result.remaining == row.remaining and result.are_of(self)
 
   Chances {
     remaining: row.remaining,

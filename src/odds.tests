@@ -1,10 +1,7 @@
 fn every_chance(tally: Tally, ceiling: Size) -> List<Chances> {
-  var all = List<Chances>()
-  weigh(tally, ceiling).each_number(chances => {
-    all.push(chances)
-    true
-  })
-
+  odds = weigh(tally, ceiling)
+  var all: List<Chances> = [odds.first_chances()]
+  for at in 0..odds.most_remaining { all.push(odds.next_chances(all[at])) }
   all
 }
 
