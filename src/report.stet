@@ -5,6 +5,7 @@ import ./bands { Band }
 import ./chapters { Chapter }
 import ./fraction { Fraction }
 import ./marks { Marks }
+import ./numerals
 import ./odds { Odds }
 import ./review { Review }
 import ./standard { Standard }
@@ -17,7 +18,19 @@ pub data Style {
   shows_fractions: Bool,  // in place of percentages
 }
 
+// The text is the chance, either exactly or rounded down.
+spec fn Style.is_text_for(self, text: [u8], chance: Fraction) -> Bool {
+  (numerator, denominator) = (chance.numerator.value(), chance.denominator.value())
+  if @shows_fractions {
+    numerals.is_fraction_for(text, numerator, denominator)
+  } else {
+    numerals.is_percentage_for(text, numerator, denominator)
+  }
+}
+
 fn Style.show(self, chance: Fraction) -> Text {
+  claim @is_text_for(result, chance)
+
   if @shows_fractions { chance.lowest_terms() } else { chance.percent() }
 }
 
@@ -48,28 +61,61 @@ fn title_and_pages(chapter: Chapter) -> Text {
 
 fn summary(reviews: [Review], style: Style) -> Text {
   var rows: List<List<Text>> = [["Chapter", "Found", "Expected left", "Chance", "Verdict"]]
-  for reviewed in reviews {
-    rows.push([
-      title(reviewed.chapter),
-      reviewed.odds.tally.found.with_commas(),
-      reviewed.odds.expected.to_tenths(),
-      style.show(reviewed.verdict.chance),
-      if reviewed.verdict.passes { "passes" } else { "read again" },
-    ])
-  }
-
+  for reviewed in reviews { rows.push(summary_row(reviewed, style)) }
   if reviews.size > 1 { rows.push(totals(reviews)) }
   unicode.format_table(rows, [:left, :right, :right, :right])
 }
 
+fn summary_row(reviewed: Review, style: Style) -> List<Text> {
+  spec expected = reviewed.odds.expected
+  claim result is [_, found, left, chance, verdict]
+    and found == decimal_with_commas(reviewed.odds.tally.found)
+    and numerals.is_tenths_for(left, expected.numerator.value(), expected.denominator.value())
+    and style.is_text_for(chance, reviewed.verdict.chance)
+    and (verdict == "passes") == reviewed.verdict.passes
+
+  [
+    title(reviewed.chapter),
+    reviewed.odds.tally.found.with_commas(),
+    reviewed.odds.expected.to_tenths(),
+    style.show(reviewed.verdict.chance),
+    if reviewed.verdict.passes { "passes" } else { "read again" },
+  ]
+}
+
+// The sum of the chapters' expected numbers.
+spec fn all_expected(reviews: [Review]) -> numerals.Number {
+  last = reviews.last() else return numerals.Number { numerator: 0, denominator: 1 }
+  earlier = all_expected(reviews[..reviews.size - 1])
+  (above, below) = (last.odds.expected.numerator.value(), last.odds.expected.denominator.value())
+  numerals.Number {
+    numerator: earlier.numerator * below + above * earlier.denominator,
+    denominator: earlier.denominator * below,
+  }
+}
+
 fn totals(reviews: [Review]) -> List<Text> {
+  spec sum = all_expected(reviews)
+  claim result is [_, all_found, left]
+    and all_found == decimal_with_commas(reviews.sum(reviewed => reviewed.odds.tally.found))
+    and numerals.is_tenths_for(left, sum.numerator, sum.denominator)
+
   var expected = Fraction.of(0, 1)
-  for reviewed in reviews { expected = expected.add(reviewed.odds.expected) }
+  for done, reviewed in reviews {
+    invariant expected.numerator.value() == all_expected(reviews[..done]).numerator
+    invariant expected.denominator.value() == all_expected(reviews[..done]).denominator
+
+    expected = expected.add(reviewed.odds.expected)
+  }
+
   found = reviews.sum(reviewed => reviewed.odds.tally.found)
   ["All chapters", found.with_commas(), expected.to_tenths()]
 }
 
 fn recommendation(reviews: [Review]) -> Text {
+  claim (result == "No further pass is needed.\n")
+    == reviews.all(reviewed => reviewed.verdict.passes)
+
   again = review.to_read_again(reviews)
   if again.is_empty() { return "No further pass is needed.\n" }
   "Read again: {again.map(title_and_pages).join("; ")}\n"
@@ -110,12 +156,21 @@ fn planted_errors(marks: Marks) -> Text {
 }
 
 fn chances_table(odds: Odds, style: Style) -> Text {
+  claim before band_row(band, _) { band.is_of(odds) }
+
   var rows: List<List<Text>> = [["Remaining", "Chance", "Or fewer"]]
   bands.each_band(odds, not style.lists_all, band => rows.push(band_row(band, style)))
   unicode.format_table(rows, [:right, :right, :right])
 }
 
 fn band_row(band: Band, style: Style) -> List<Text> {
+  claim result is [label, chance, at_most, ..]
+    and style.is_text_for(chance, band.chance)
+    and style.is_text_for(at_most, band.at_most)
+    and label
+      == decimal_with_commas(band.fewest)
+        + if band.most > band.fewest { "-" + decimal_with_commas(band.most) } else { "" }
+
   var numbers = band.fewest.with_commas()
   if band.most > band.fewest { numbers.add("-{band.most.with_commas()}") }
   var row: List<Text> = [numbers, style.show(band.chance), style.show(band.at_most)]
