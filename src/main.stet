@@ -73,6 +73,16 @@ fn read_marks(options: Options) -> Marks {
 }
 
 fn read_contents(options: Options) -> Contents {
+  claim if options.chapters is none {
+    if options.ceiling is some(ceiling) { succeeds and result.is_undivided(ceiling) } else { fails }
+  }
+
+  claim if options.chapters is not none and succeeds {
+    any input.contents(_, usual_ceiling) returned contents {
+      usual_ceiling == options.ceiling and contents == result
+    }
+  }
+
   file = options.chapters else {
     ceiling = options.ceiling else fail input.Mistake {
       message: "--ceiling is needed, or --chapters with a ceiling for each",
@@ -109,7 +119,44 @@ fn run(options: Options) -> (Text, Bool) {
   (report.write(names, reviews, required, style), review.to_read_again(reviews).is_empty())
 }
 
+// The report was printed in full, and `all_pass` says whether every chapter in it passes.
+spec fn was_reported(all_pass: Bool) -> Bool {
+  any review.review_book(_, _, _) returned reviews {
+    reviews.all(reviewed => reviewed.verdict.passes) == all_pass
+  } and io.write_stdout returned _
+}
+
 fn main() -> u8 {
+  // The book is judged once, on the files and by the standard that the command line gives.
+  claim review.review_book.calls.size <= 1
+  claim before review.review_book(marks, contents, required) {
+    any cli.read<Options>(_, _, _, _, _) returned options {
+      required.allowed == options.allow
+        and required.confidence == options.confidence
+        and any read_marks(given) returned read { given == options and identical(read, marks) }
+        and any read_contents(given) returned read { given == options and read == contents }
+    }
+  }
+
+  // The report is of those reviews and that standard, and it's all that is printed.
+  claim before report.write(_, reviews, stated, _) {
+    any review.review_book(_, _, required) returned judged {
+      identical(judged, reviews) and required == stated
+    }
+  }
+
+  claim before io.write_stdout(printed) {
+    any report.write(_, _, _, _) returned text { printed == text }
+  }
+
+  claim io.write_stdout.calls.size <= 1
+  claim never uses Stdout except [io.write_stdout, cli.read, cli.report]
+
+  // Once the command line is accepted, 0 means that every chapter passes, and 1 that some don't.
+  claim if not cli.read<Options> failed _ {
+    (result == 0) == was_reported(all_pass: true) and (result == 1) == was_reported(all_pass: false)
+  }
+
   options = cli.read<Options>("typos") catch e { return cli.report(e) }
   (text, passes) = run(options) catch e {
     return io.report(bad_input, "typos: {system.unquoted_line(e.message)}")
