@@ -3,24 +3,37 @@ import csv
 import ./chapters { Chapter, Contents }
 import ./marks { Place }
 
+const separators: [csv.Separator; 4] = [',', ';', '\t', '|']
+
 // What's wrong with a file, in words for the editor.
 pub data Mistake { message: Text }
 
+data Row { names: [Text], cells: [Text] }
+
 // Passes each row after the heading to `handle`. A mistake in a row gains the row's number.
-fn each_row(text: Str, columns: [Str], handle: fn(csv.Reader) fails Mistake) {
+fn each_row(text: Str, needed: [Str], optional: [Str], handle: fn(Row) fails Mistake) {
   {
-    var rows = csv.named_reader(text, csv.guess_separator(text))
-    rows.rename_columns(name => name.trim().lower_ascii().replace(" ", "_"))
-    for column in columns {
-      if not rows.names.any(name => name == column) {
+    var rows = csv.reader(text, separator(text, needed))
+    names = read_heading(edit rows)
+    for column in needed {
+      if not names.any(name => name == column) {
         fail Mistake { message: "the first row has to name a column called {column}" }
       }
     }
 
-    while rows.next() {
-      // A spreadsheet saves an empty row as a line of commas.
-      if rows.row.all(value => value.is_blank()) { continue }
-      handle(rows) catch e {
+    for name in names {
+      is_used = needed.has(name) or optional.has(name)
+      if is_used and names.count(other => other == name) > 1 {
+        fail csv.ParseError { line: rows.line, kind: :duplicate_column }
+      }
+    }
+
+    while next_filled_row(edit rows) {
+      if rows.row.size != names.size {
+        fail csv.ParseError { line: rows.line, kind: :wrong_cell_count }
+      }
+
+      handle(Row { names, cells: rows.row }) catch e {
         fail Mistake { message: "row {rows.row_number}: {e.message}" }
       }
     }
@@ -29,11 +42,39 @@ fn each_row(text: Str, columns: [Str], handle: fn(csv.Reader) fails Mistake) {
   }
 }
 
-fn cell(row: csv.Reader, column: Str) -> Str {
-  (row.get(column) else panic("each_row checked the columns")).trim()
+// Goes by the heading, since commas in other columns can mislead a guess. If no separator gives the
+// columns that are needed, the guess is still the best way to say what's wrong.
+fn separator(text: Str, needed: [Str]) -> csv.Separator {
+  for candidate in separators {
+    var rows = csv.reader(text, candidate)
+    names = read_heading(edit rows) catch _ { continue }
+    if needed.all(column => names.any(name => name == column)) { return candidate }
+  }
+
+  csv.guess_separator(text)
 }
 
-fn number(row: csv.Reader, column: Str) -> Size {
+fn read_heading(edit rows: csv.Reader) -> List<Text> {
+  if not next_filled_row(edit rows) { return [] }
+  rows.row.map(name => name.trim().lower_ascii().replace(" ", "_"))
+}
+
+// Skips empty rows, which a spreadsheet saves as lines of commas.
+fn next_filled_row(edit rows: csv.Reader) -> Bool {
+  while rows.next() {
+    if not rows.row.all(value => value.is_blank()) { return true }
+  }
+
+  false
+}
+
+// A column that the file doesn't have is taken as empty.
+fn cell(row: Row, column: Str) -> Str {
+  at = row.names.find_where(name => name == column) else return ""
+  row.cells[at].trim()
+}
+
+fn number(row: Row, column: Str) -> Size {
   text = cell(row, column)
   if text.is_empty() or not text.bytes.all(byte => byte.is_digit()) {
     fail Mistake { message: "{column} has to be a whole number, not \"{text}\"" }
@@ -46,7 +87,7 @@ fn number(row: csv.Reader, column: Str) -> Size {
 // Reads a reader's marks, or the planted errors. A place that's repeated counts once.
 pub fn places(text: Str) -> Set<Place> {
   var all = Set<Place>()
-  each_row(text, ["page", "line"], row => {
+  each_row(text, ["page", "line"], [], row => {
     all.add(Place { page: number(row, "page"), line: number(row, "line") })
   })
 
@@ -56,7 +97,7 @@ pub fn places(text: Str) -> Set<Place> {
 // Reads the list of chapters. One with no ceiling of its own gets `usual_ceiling`.
 pub fn contents(text: Str, usual_ceiling: Size?) -> Contents {
   var all = Contents.new()
-  each_row(text, ["chapter", "first_page", "last_page"], row => {
+  each_row(text, ["chapter", "first_page", "last_page"], ["ceiling"], row => {
     all.add(chapter(row, usual_ceiling)) catch chapters.SharedPage(e) {
       fail Mistake { message: "page {e.page} is already in the chapter \"{e.earlier_title}\"" }
     }
@@ -66,12 +107,12 @@ pub fn contents(text: Str, usual_ceiling: Size?) -> Contents {
   all
 }
 
-fn chapter(row: csv.Reader, usual_ceiling: Size?) -> Chapter {
+fn chapter(row: Row, usual_ceiling: Size?) -> Chapter {
   title = cell(row, "chapter")
   if title.is_empty() { fail Mistake { message: "the chapter has no title" } }
   (first_page, last_page) = (number(row, "first_page"), number(row, "last_page"))
   if last_page < first_page { fail Mistake { message: "last_page is before first_page" } }
-  ceiling = if row.get("ceiling") is some(own) and not own.is_blank() {
+  ceiling = if not cell(row, "ceiling").is_empty() {
     number(row, "ceiling")
   } else {
     usual_ceiling

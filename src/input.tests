@@ -8,6 +8,64 @@ test "cells may be separated by semicolons or tabs" {
     == [Place { page: 3, line: 7 }]
 }
 
+test "other columns and empty rows never get a file refused" {
+  text = each(
+    "page,line,note,Note\n3,7,a,b\n",
+    "page;line;right, wrong, why, who\n3;7;a, b, c, d\n",
+    ",,\npage,line,note\n3,7,\n",
+    "page,line\n  \n3,7\n",
+    "page|line\n|||\n3|7\n",
+  )
+  expect places(text).keys() == [Place { page: 3, line: 7 }]
+}
+
+table Between | mark: Str {
+  comma       | ","
+  semicolon   | ";"
+  tab         | "\t"
+  bar         | "|"
+}
+
+type Width = Int where 0 <= it <= 4
+type SheetRow = mark(place: Place, note: Text) | empty(Width)
+
+test "every mark is read, however the sheet is laid out" (
+  between: Between,
+  above_heading: Width?,
+  other_heading: Text,
+  rows: List<SheetRow>,
+) {
+  other = quoted("note {other_heading}")
+  var lines = List<Text>(), marked = Set<Place>()
+  if above_heading is some(width) { lines.push(between.mark.repeat(width)) }
+  lines.push([other, " LINE", other, "Page "].join(between.mark))
+  for row in rows {
+    match row {
+      :mark(place, note) => {
+        marked.add(place)
+        lines.push([quoted(note), "{place.line}", "", " {place.page}"].join(between.mark))
+      }
+      :empty(width) => lines.push(" {between.mark.repeat(width)}")
+    }
+  }
+
+  expect places(lines.join("\r\n")) == marked
+}
+
+fn quoted(value: Str) -> Text { "\"{value.replace("\"", "\"\"")}\"" }
+
+test "a column that's used can't be named twice, since either might be meant" {
+  twice = Mistake { message: "line 1 of the file: two columns have the same name" }
+  expect places("page,line,Page\n1,2,3\n") fails twice
+  expect contents("chapter,first_page,last_page,ceiling,Ceiling\nOne,1,9,5,6\n", 30) fails twice
+}
+
+test "a row with a cell too many or too few is refused, since its cells may have shifted" {
+  expect places("note,page,line\n{each("a,1,2,3", "1,2")}\n") fails Mistake {
+    message: "line 2 of the file: a row has a different number of cells than the header",
+  }
+}
+
 test "a line that a reader marked twice counts once" {
   expect places("page,line\n3,7\n3,7\n").size == 1
 }
