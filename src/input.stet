@@ -2,13 +2,14 @@
 import csv
 import ./chapters { Chapter, Contents }
 import ./marks { Place }
+import ./numerals
 
 const separators: [csv.Separator; 4] = [',', ';', '\t', '|']
 
 // What's wrong with a file, in words for the editor.
 pub data Mistake { message: Text }
 
-data Row { names: [Text], cells: [Text] }
+data Row { names: [Text], cells: [Text] } where names.size == cells.size
 
 // Passes each row after the heading to `handle`. A mistake in a row gains the row's number.
 fn each_row(text: Str, needed: [Str], optional: [Str], handle: fn(Row) fails Mistake) {
@@ -70,11 +71,17 @@ fn next_filled_row(edit rows: csv.Reader) -> Bool {
 
 // A column that the file doesn't have is taken as empty.
 fn cell(row: Row, column: Str) -> Str {
+  claim never panics
+
   at = row.names.find_where(name => name == column) else return ""
   row.cells[at].trim()
 }
 
 fn number(row: Row, column: Str) -> Size {
+  spec typed = cell(row, column)
+  claim succeeds == (numerals.is_digits(typed) and value_of_digits(typed, 10) <= 1 << 56)
+  claim if succeeds { result == value_of_digits(typed, 10) }
+
   text = cell(row, column)
   if text.is_empty() or not text.bytes.all(byte => byte.is_digit()) {
     fail Mistake { message: "{column} has to be a whole number, not \"{text}\"" }
@@ -108,6 +115,20 @@ pub fn contents(text: Str, usual_ceiling: Size?) -> Contents {
 }
 
 fn chapter(row: Row, usual_ceiling: Size?) -> Chapter {
+  claim if succeeds {
+    result.first_page == value_of_digits(cell(row, "first_page"), 10)
+      and result.last_page == value_of_digits(cell(row, "last_page"), 10)
+  }
+
+  // A chapter's own ceiling comes before the usual one.
+  claim if succeeds {
+    if cell(row, "ceiling") == "" {
+      result.ceiling == usual_ceiling
+    } else {
+      result.ceiling == value_of_digits(cell(row, "ceiling"), 10)
+    }
+  }
+
   title = cell(row, "chapter")
   if title.is_empty() { fail Mistake { message: "the chapter has no title" } }
   (first_page, last_page) = (number(row, "first_page"), number(row, "last_page"))

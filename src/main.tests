@@ -141,6 +141,18 @@ test "a title can't send codes to the terminal" with scenarios {
   })
 }
 
+test "nor can a file's name, or a cell that's quoted in a refusal" with scenarios {
+  with_files(() => {
+    write_file("\u{1b}[2J", "page,line\n")
+    named = run_command("ann \u{1b}[2J --ceiling 9")
+    expect named.exit_code == 1 and not named.stdout.contains("\u{1b}")
+
+    write_file("odd", "page,line\n\u{1b}[2J,1\n")
+    refused = run_command("odd --ceiling 9")
+    expect refused.exit_code == 2 and not refused.stderr.contains("\u{1b}")
+  })
+}
+
 test "the exit code says whether the standard is met" with scenarios {
   with_files(() => {
     arguments = "ann bob --planted plants --ceiling 4 --allow 1 --confidence"
