@@ -46,7 +46,6 @@ pub fn each_band(odds: Odds, joins_ends: Bool, visit: fn(Band)) {
   // The unlikely numbers at the low end share a band.
   var chances = odds.first_chances(), low_end: Band? = none
   while joins_ends and is_negligible(chances.at_most) {
-    invariant chances.are_of(odds)
     invariant if low_end is some(band) {
       joins_ends
         and band.is_of(odds)

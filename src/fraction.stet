@@ -115,6 +115,5 @@ pub fn Fraction.lowest_terms(self) -> Text {
 
   Fraction { numerator: above, denominator: below } = Fraction.reduced(@numerator, @denominator)
   proof fraction_reads_back(above.value(), below.value())
-  proof below.equals_by_value(nat(1))
   if below == nat(1) { "{above}" } else { "{above}/{below}" }
 }

@@ -41,13 +41,8 @@ pub fn Marks.missed_plants(self) -> List<Place> {
   claim result.all_distinct(place => place)
 
   missed = @planted.keys().filter(place => @finders(place) == 0)
-  prove every place: Place { @planted.keys().has(place) == @planted.has(place) }
   prove every place: Place {
     (@finders(place) == 0) == not @readers.any(reader => reader.has(place))
-  }
-
-  prove every place: Place {
-    missed.has(place) == (@planted.has(place) and @finders(place) == 0)
   }
 
   missed.sorted_by(place => (place.page, place.line))

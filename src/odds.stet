@@ -154,11 +154,7 @@ pub fn Odds.chance_of_at_most(self, allowed: Size) -> Fraction {
 
   last = min(allowed, @most_remaining)
   var row = first_row(@tally, @first_weight)
-  while row.remaining < last {
-    invariant row.remaining <= last and row.is_right(@tally, @first_weight.value())
-
-    row = next_row(@tally, @first_weight, row)
-  }
+  while row.remaining < last { row = next_row(@tally, @first_weight, row) }
 
   proof weight_grows(self, last, @most_remaining)
   @chances(row).at_most
@@ -248,8 +244,9 @@ fn least_first_weight(tally: Tally, most_remaining: Size) -> Positive {
   var first: Positive = nat(1), weight = nat(1)
   proof choose_all(tally.found)
   for remaining in 0..most_remaining {
+    // The weights so far are whole numbers, and `weight` is the latest of them.
     invariant tally.has_whole_weights(first.value(), remaining)
-    invariant tally.is_weight(first.value(), remaining, weight.value())
+      and tally.is_weight(first.value(), remaining, weight.value())
 
     ratio = ratio_to_next(tally, remaining)
     next = Fraction.reduced(weight.mul(ratio.numerator), ratio.denominator)

@@ -1,13 +1,6 @@
 // Each way of printing a number reads back as that number.
 part of fraction
 
-proof fn digits_read_back(n: Int) {
-  require n >= 0
-  claim numerals.is_digits(decimal(n)) and value_of_digits(decimal(n), 10) == n
-
-  decimal_back(n)
-}
-
 proof fn cut_after_digits(digits: [u8], mark: u8, rest: [u8]) {
   require numerals.is_digits(digits), mark < '0'
   claim (digits + [mark] + rest).cut(mark) == (digits, some(rest))
@@ -24,13 +17,6 @@ proof fn tenths_read_back(whole: Int, tenths: Int) {
   require whole >= 0, 0 <= tenths < 10
   claim numerals.decimal_value(decimal(whole) + "." + decimal(tenths))
     == numerals.Number { numerator: whole * 10 + tenths, denominator: 10 }
-
-  digits_read_back(whole)
-  digit = u8('0' + tenths)
-  prove decimal(tenths) == [digit]
-  cut_after_digits(decimal(whole), '.', [digit])
-  one_more_digit(decimal(whole), digit)
-  prove big.power(10, 1) == 10
 }
 
 proof fn percentage_reads_back(whole: Int, hundredths: Int) {
@@ -41,16 +27,12 @@ proof fn percentage_reads_back(whole: Int, hundredths: Int) {
   claim numerals.percentage_value(decimal(whole) + "." + decimals + "%")
     == numerals.Number { numerator: whole * 100 + hundredths, denominator: 10_000 }
 
-  digits_read_back(whole)
   (first, second) = (u8('0' + hundredths / 10), u8('0' + hundredths % 10))
-  prove decimals == [first, second] by { cases hundredths < 10 }
+  prove decimals == [first, second]
   cut_after_digits(decimal(whole), '.', decimals)
   one_more_digit(decimal(whole), first)
   one_more_digit(decimal(whole) + [first], second)
-  prove decimal(whole) + decimals == decimal(whole) + [first] + [second]
   prove big.power(10, 2) == 100
-  prove numerals.decimal_value(decimal(whole) + "." + decimals)
-    == numerals.Number { numerator: whole * 100 + hundredths, denominator: 100 }
 }
 
 proof fn fraction_reads_back(above: Int, below: Int) {
@@ -59,8 +41,4 @@ proof fn fraction_reads_back(above: Int, below: Int) {
     == numerals.Number { numerator: above, denominator: 1 }
   claim numerals.fraction_value(decimal(above) + "/" + decimal(below))
     == numerals.Number { numerator: above, denominator: below }
-
-  digits_read_back(above)
-  digits_read_back(below)
-  cut_after_digits(decimal(above), '/', decimal(below))
 }

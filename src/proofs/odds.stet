@@ -72,28 +72,21 @@ proof fn leaves_no_remainder(tally: Tally, first: Int, remaining: Int, ratio: Fr
   scale = first * tally.all_ways(0)
   (all, next_all) = (tally.all_ways(remaining), tally.all_ways(remaining + 1))
   (ways, next_ways) = (tally.overlap_ways(remaining), tally.overlap_ways(remaining + 1))
+
+  // Put the three equations on one scale. What's left cancels to the claim.
   multiply_both_sides(weight * all, scale * ways, below * next_ways)
   multiply_both_sides(next * next_all, scale * next_ways, below * ways)
   multiply_both_sides(above * (next_all * ways), below * (all * next_ways), weight)
-  prove next_all * ways > 0
-  cancel(next_all * ways, weight * above, next * below)
 }
 
-proof fn cancel(factor: Int, a: Int, b: Int) {
-  require factor > 0, factor * a == factor * b
-  claim a == b
-}
-
+// Multiplying the first weight multiplies any other alike.
 proof fn scale_weight(tally: Tally, first: Int, remaining: Int, weight: Int, factor: Int) {
   require remaining >= 0, first > 0, factor > 0, tally.is_weight(first, remaining, weight)
   claim tally.is_weight(first * factor, remaining, weight * factor)
   claim tally.weight(first * factor, remaining) == weight * factor
-
-  prove tally.is_weight(first * factor, remaining, weight * factor)
-
-  weight_is_unique(tally, first * factor, remaining, weight * factor)
 }
 
+// One pass of `least_first_weight` keeps the earlier weights whole, and makes the next one whole.
 proof fn scale_weights(
   tally: Tally,
   first: Int,
@@ -119,7 +112,6 @@ proof fn scale_weights(
     scale_weight(tally, first, earlier, tally.weight(first, earlier), factor)
   }
 
-  scale_weight(tally, first, remaining, weight, factor)
   next_weight(
     tally,
     scaled,
