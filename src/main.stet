@@ -157,6 +157,14 @@ fn main() -> u8 {
     (result == 0) == was_reported(all_pass: true) and (result == 1) == was_reported(all_pass: false)
   }
 
+  // Any other exit has a cause, so a sound book always gets its report.
+  claim result <= 1
+    or cli.read<Options> failed _
+    or read_contents failed _
+    or read_marks failed _
+    or review.review_book failed _
+    or io.write_stdout failed _
+
   options = cli.read<Options>("typos") catch e { return cli.report(e) }
   (text, passes) = run(options) catch e {
     return io.report(bad_input, "typos: {system.unquoted_line(e.message)}")

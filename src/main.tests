@@ -189,6 +189,9 @@ test "a mistake in a file names the file" with scenarios {
     expect run_command("ann cy --ceiling 9")
       == refusal("cy: row 2: line has to be a whole number, not \"x\"")
     expect run_command("ann dee --ceiling 9") == refusal("dee: no such file or folder")
+    expect run_command("ann --chapters contents")
+      == refusal("contents: row 3: the chapter has no ceiling, and there's no --ceiling")
+    expect run_command("ann --chapters dee") == refusal("dee: no such file or folder")
   })
 }
 
