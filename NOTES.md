@@ -28,8 +28,8 @@
 - Pages and lines are whole numbers from 0, so pages with Roman numerals have to be renumbered.
 - Files are UTF-8, with a first row that names the columns. Case doesn't matter there, and a space
   may stand for an underscore. Other columns and empty rows are ignored, and cells may be separated
-  by commas, semicolons, tabs or bars. A file is refused if two columns have a name that's
-  used, or if a row that isn't empty has more or fewer cells than the heading.
+  by commas, semicolons, tabs or bars. A file is refused if it has two of a column that's read, or
+  a row that isn't empty and has more or fewer cells than the heading.
 - A reader with no marks in a chapter doesn't change its odds, so readers may skip whole chapters.
 - A mark or a planted error that's in no chapter is refused, and so are chapters that share a page.
   Chapters may leave gaps and come in any order, and are reported in that order.

@@ -51,16 +51,43 @@ The time grows with the square of the ceiling. For two readers, a chapter took 0
 ceiling of 10,000, 3 seconds with 100,000 and 37 seconds with 300,000.
 
 ## What's proved and what's tested
-Proved, for whatever marks, chapters and standard were read:
-- The errors found are exactly the places that some reader marked and that weren't planted, each
-  counted once. Whenever there's a verdict, every mark is in one chapter and no other.
-- The totals that are weighed run from the number found to the ceiling. A lower ceiling is refused.
-- The weights are in exactly the proportions above, and the chances add up to 1.
-- A chapter passes if and only if its exact chance meets the standard. A standard of 100% is never
-  met while the ceiling leaves room for too many errors.
-- The chapters to read again are just those that don't pass.
+Proved, for whatever marks and chapters were read:
+- **The count.** The errors found are exactly the places that some reader marked and that weren't
+  planted, each counted once. Whenever there's a verdict, every mark is in one chapter and no other,
+  and each chapter is weighed on just its own marks.
+- **Refusals.** A book that has been read is refused only if a mark or a planted error is in no
+  chapter, or a ceiling is below the number found, and then it always is.
+- **The odds.** The totals that are weighed run from the number found to the ceiling. The weights
+  are in exactly the proportions above, with nothing lost by rounding, and the chances add up to 1.
+  The expected number left is the average by those chances.
+- **The verdict.** A chapter passes if and only if its exact chance meets the standard. A standard
+  of 100% is never met while the ceiling leaves room for too many errors. The chapters to read again
+  are just those that don't pass, and the last line asks for no further pass only if there are none.
+- **Your options.** The standard that decides has your `--allow`, and exactly the percentage that
+  you typed. An undivided book has every page and your `--ceiling`. A chapter's own ceiling comes
+  before that one, and a number in a cell is read as it's written.
+- **The table of chances.** Its rows cover each number that could remain, once and in order, with
+  the exact chances for those numbers. Numbers share a row only if together they're below 0.01%.
+- **What a row says,** in that table or in the summary. A percentage is the exact chance rounded
+  down, so it's 100.00% only for a certainty and 0.00% only for an impossibility. A fraction is the
+  exact chance. The summary gives the number found, the expected number to the nearest tenth, and
+  "passes" just for a chapter that does.
+- **The exit code.** Once the command line is accepted, it's 0 just when the whole report was
+  written and every chapter passes, and 1 just when it was written and some chapter doesn't. It's
+  something else only if reading or writing failed, or the book was refused.
 
-Only tested: reading the files and options, the expected number left, the exit codes, and all the
-printing, which includes rounding down and joining rows. The formula itself is tested against a count
-of everything that up to three readers could find among five errors, and the built program against
-a separate calculation in Python.
+The proofs are about runs that finish. They don't rule out a panic, or running out of time or memory
+under a huge ceiling. src/numerals.stet says what they take a written number to mean.
+
+Only tested:
+- Reading: splitting the command line into options, their defaults, splitting a file into rows and
+  cells, gathering the rows into marks and chapters, and noticing a file that's given twice.
+- Putting the report together: that each row lands in its table, the headings, titles, bars and
+  spacing, the lines above each table, the list after "Read again", and that `--all` and
+  `--fractions` take effect.
+- That fractions are in their lowest terms, the wording of refusals, and which of 2 and 3 a failure
+  exits with.
+
+The formula itself is tested against a count of everything that up to three readers could find among
+five errors. Every line of the built program's report is compared with a separate calculation in
+Python, on 40 generated books, with and without `--all` and `--fractions`.
