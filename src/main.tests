@@ -183,6 +183,23 @@ test "one file can't stand for two readers, or for a reader and the planted erro
   })
 }
 
+test "an option that's given twice is refused, so that neither value is dropped" with scenarios {
+  (option, first, second) = each(
+    ("--planted", "plants", "more"),
+    ("--chapters", "contents", "whole"),
+    ("--ceiling", "9", "4"),
+    ("--allow", "0", "5"),
+    ("--confidence", "99%", "1%"),
+  )
+  ceiling = if option == "--ceiling" { "" } else { " --ceiling 9" }
+  with_files(() => {
+    write_file("more", "page,line\n4,1\n")
+    write_file("whole", "chapter,first_page,last_page\nAll,1,9\n")
+    expect run_command("ann bob{ceiling} {option} {first} {option} {second}")
+      == refusal("{option} was given twice (see --help)")
+  })
+}
+
 test "a mistake in a file names the file" with scenarios {
   with_files(() => {
     write_file("cy", "page,line\n1,x\n")
