@@ -36,6 +36,7 @@
 - One file can't be given as two readers, or as a reader and the planted errors. Two files with the
   same contents are two readers who agree.
 - A planted error that nobody caught is listed, but isn't among the errors that remain.
+- An option with a value can't be given twice, so all the planted errors have to be in one file.
 - `--confidence` needs its percent sign, so that 0.95 is never taken for 0.95%.
 - "Expected left" is the average number remaining, to the nearest tenth, and has no say in a verdict.
 - After a mistake in the input, no report is printed, even for the chapters that it doesn't touch.

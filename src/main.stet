@@ -165,7 +165,7 @@ fn main() -> u8 {
     or review.review_book failed _
     or io.write_stdout failed _
 
-  options = cli.read<Options>("typos") catch e { return cli.report(e) }
+  options = cli.read<Options>("typos", reject_repeats: true) catch e { return cli.report(e) }
   (text, passes) = run(options) catch e {
     return io.report(bad_input, "typos: {system.unquoted_line(e.message)}")
   }
