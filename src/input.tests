@@ -19,6 +19,29 @@ test "other columns and empty rows never get a file refused" {
   expect places(text).keys() == [Place { page: 3, line: 7 }]
 }
 
+test "a heading that mentions a page and a line doesn't change the separator" {
+  expect places("page;line;see also: book, page, line\n3;7;none\n").keys()
+    == [Place { page: 3, line: 7 }]
+}
+
+test "a file that gives different cells by two separators is refused, since either might be meant" {
+  unclear = Mistake {
+    message: "the separator is unclear, so rename the column whose heading lists other columns",
+  }
+
+  expect places("page;line;see also: book, page, line\n3;7;Psalms, 12, 4\n") fails unclear
+  expect contents(
+    "chapter|first_page|last_page|old, chapter, first page, last page\n"
+      + "One|1|9|yes, Two, 10, 19\n",
+    30,
+  ) fails unclear
+}
+
+test "tabs may line up cells that something else separates" {
+  expect places(each("page\t,\tline\n3\t,\t7\n", "page\t|\tline\n3\t|\t7\n")).keys()
+    == [Place { page: 3, line: 7 }]
+}
+
 table Between | mark: Str {
   comma       | ","
   semicolon   | ";"
