@@ -75,6 +75,34 @@ test "every mark is read, however the sheet is laid out" (
   expect places(lines.join("\r\n")) == marked
 }
 
+type Word = page | line | book
+type Words = List<Word> where it.size <= 4
+data NotedMark { place: Place, cited: u8? }
+
+// A spreadsheet quotes a cell only for its own separator, so a note may hold any of the others.
+test "no note is taken for a mark, and a file that can be split only one way is read" (
+  between: Between,
+  in_notes: Between,
+  words: Words,
+  rows: List<NotedMark>,
+) {
+  if in_notes == between { return }
+  heading = "see" + words.map(word => "{in_notes.mark}{word.name}").join("")
+  var lines: List<Text> = [["page", "line", heading].join(between.mark)]
+  for row in rows {
+    citation = if row.cited is some(n) { "{in_notes.mark}{n}".repeat(words.size) } else { "" }
+    lines.push(["{row.place.page}", "{row.place.line}", "see{citation}"].join(between.mark))
+  }
+
+  read = places(lines.join("\n")) catch _ {
+    expect words.has(:page) and words.has(:line)
+    expect not rows.is_empty() and rows.all(row => row.cited is not none)
+    return
+  }
+
+  expect read == Set.of(rows.map(row => row.place))
+}
+
 fn quoted(value: Str) -> Text { "\"{value.replace("\"", "\"\"")}\"" }
 
 test "a column that's used can't be named twice, since either might be meant" {
