@@ -30,6 +30,8 @@
   may stand for an underscore. Other columns and empty rows are ignored, and cells may be separated
   by commas, semicolons, tabs or bars. A file is refused if it has two of a column that's read, or
   a row that isn't empty and has more or fewer cells than the heading.
+- A file's separator is the one that gives its heading the columns that are needed. If several do,
+  it's the one that fits every row. If several fit, and give different cells, the file is refused.
 - A reader with no marks in a chapter doesn't change its odds, so readers may skip whole chapters.
 - A mark or a planted error that's in no chapter is refused, and so are chapters that share a page.
   Chapters may leave gaps and come in any order, and are reported in that order.

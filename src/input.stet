@@ -13,8 +13,18 @@ data Row { names: [Text], cells: [Text] } where names.size == cells.size
 
 // Passes each row after the heading to `handle`. A mistake in a row gains the row's number.
 fn each_row(text: Str, needed: [Str], optional: [Str], handle: fn(Row) fails Mistake) {
+  split_rows(text, find_separator(text, needed, optional), needed, optional, handle)
+}
+
+fn split_rows(
+  text: Str,
+  separator: csv.Separator,
+  needed: [Str],
+  optional: [Str],
+  handle: fn(Row) fails Mistake,
+) {
   {
-    var rows = csv.reader(text, separator(text, needed))
+    var rows = csv.reader(text, separator)
     names = read_heading(edit rows)
     for column in needed {
       if not names.any(name => name == column) {
@@ -45,14 +55,42 @@ fn each_row(text: Str, needed: [Str], optional: [Str], handle: fn(Row) fails Mis
 
 // Goes by the heading, since commas in other columns can mislead a guess. If no separator gives the
 // columns that are needed, the guess is still the best way to say what's wrong.
-fn separator(text: Str, needed: [Str]) -> csv.Separator {
-  for candidate in separators {
-    var rows = csv.reader(text, candidate)
-    names = read_heading(edit rows) catch _ { continue }
-    if needed.all(column => names.any(name => name == column)) { return candidate }
+fn find_separator(text: Str, needed: [Str], optional: [Str]) -> csv.Separator {
+  candidates = separators.filter(separator => has_columns(text, separator, needed))
+  first = candidates.first() else return csv.guess_separator(text)
+  if candidates.size == 1 { return first }
+
+  // A heading such as "see also: book, page, line" gives the columns too, so the rows decide.
+  readings = candidates.filter_map(separator => reading(text, separator, needed, optional))
+  chosen = readings.first() else return first
+  if readings.any(other => other.cells != chosen.cells) {
+    fail Mistake {
+      message: "the separator is unclear, so rename the column whose heading lists other columns",
+    }
   }
 
-  csv.guess_separator(text)
+  chosen.separator
+}
+
+fn has_columns(text: Str, separator: csv.Separator, columns: [Str]) -> Bool {
+  var rows = csv.reader(text, separator)
+  names = read_heading(edit rows) catch _ { return false }
+  columns.all(column => names.any(name => name == column))
+}
+
+// The cells that would be used, if the file had this separator.
+data Reading { separator: csv.Separator, cells: List<Text> }
+
+// Returns none if the file doesn't fit the separator.
+fn reading(text: Str, separator: csv.Separator, needed: [Str], optional: [Str]) -> Reading? {
+  var cells = List<Text>()
+  split_rows(text, separator, needed, optional, row => {
+    for column in needed + optional { cells.push(cell(row, column)) }
+  }) catch _ {
+    return none
+  }
+
+  Reading { separator, cells }
 }
 
 fn read_heading(edit rows: csv.Reader) -> List<Text> {
