@@ -110,6 +110,11 @@ fn next_filled_row(edit rows: csv.Reader) -> Bool {
 // A column that the file doesn't have is taken as empty.
 fn cell(row: Row, column: Str) -> Str {
   claim never panics
+  claim if row.names.any(name => name == column) {
+    any at in 0..row.names.size { row.names[at] == column and result == row.cells[at].trim() }
+  } else {
+    result == ""
+  }
 
   at = row.names.find_where(name => name == column) else return ""
   row.cells[at].trim()
@@ -132,15 +137,25 @@ fn number(row: Row, column: Str) -> Size {
 // Reads a reader's marks, or the planted errors. A place that's repeated counts once.
 pub fn places(text: Str) -> Set<Place> {
   var all = Set<Place>()
-  each_row(text, ["page", "line"], [], row => {
-    all.add(Place { page: number(row, "page"), line: number(row, "line") })
-  })
-
+  each_row(text, ["page", "line"], [], row => { all.add(place(row)) })
   all
+}
+
+fn place(row: Row) -> Place {
+  claim if succeeds {
+    result.page == value_of_digits(cell(row, "page"), 10)
+      and result.line == value_of_digits(cell(row, "line"), 10)
+  }
+
+  Place { page: number(row, "page"), line: number(row, "line") }
 }
 
 // Reads the list of chapters. One with no ceiling of its own gets `usual_ceiling`.
 pub fn contents(text: Str, usual_ceiling: Size?) -> Contents {
+  // Each chapter is added just as its row gave it.
+  claim before chapter(_, usual) { usual == usual_ceiling }
+  claim before Contents.add(_, added) { last chapter returned read and read == added }
+
   var all = Contents.new()
   each_row(text, ["chapter", "first_page", "last_page"], ["ceiling"], row => {
     all.add(chapter(row, usual_ceiling)) catch chapters.SharedPage(e) {
