@@ -62,7 +62,26 @@ fn refuse_repeats(files: [cli.File]) {
   }
 }
 
+spec fn was_read_from(file: cli.File, places: Set<Place>) -> Bool {
+  any read_places(given) returned read { identical(given, file) and identical(read, places) }
+}
+
 fn read_marks(options: Options) -> Marks {
+  // No file is left out or put in another's place, so planted errors stay planted.
+  claim if succeeds {
+    result.readers.size == options.readers.size and every at in 0..options.readers.size {
+      was_read_from(options.readers[at], result.readers[at])
+    }
+  }
+
+  claim if succeeds {
+    if options.planted is some(file) {
+      was_read_from(file, result.planted)
+    } else {
+      result.planted.is_empty()
+    }
+  }
+
   var files: List<cli.File> = copy options.readers
   if options.planted is some(file) { files.push(file) }
   refuse_repeats(files)
