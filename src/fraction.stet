@@ -54,19 +54,18 @@ pub fn Fraction.complement(self) -> Fraction {
   Fraction { numerator, denominator: @denominator }
 }
 
-// Returns the fraction in its lowest terms. The library's gcd is only tested, so the claim doesn't
-// rely on it: a factor is canceled only if it divides both parts.
+// Returns the fraction in its lowest terms. The library's gcd is only tested, so every call checks
+// that it divides both parts.
 pub fn Fraction.reduced(numerator: Nat, denominator: Positive) -> Fraction {
   claim result.equals(numerator.value(), denominator.value())
 
-  if Positive.of(numerator.gcd(denominator)) is some(common) {
-    (above, below) = (divide(numerator, common), divide(denominator, common))
-    if above.remainder.is_zero() and below.remainder.is_zero() {
-      return Fraction { numerator: above.quotient, denominator: below.quotient }
-    }
+  common: Positive = numerator.gcd(denominator)
+  (above, below) = (divide(numerator, common), divide(denominator, common))
+  if not above.remainder.is_zero() or not below.remainder.is_zero() {
+    panic("a gcd divides both numbers")
   }
 
-  Fraction { numerator, denominator }
+  Fraction { numerator: above.quotient, denominator: below.quotient }
 }
 
 // Returns how many whole parts of size 1 / parts fit in the fraction.
