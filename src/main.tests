@@ -227,3 +227,12 @@ test "a report that can't be written isn't taken for a success" with scenarios {
     expect process.wait_for_exit(1m) == 3
   })
 }
+
+test "if a file can't be read, there's no verdict from the others" with scenarios {
+  name = each("ann", "bob", "plants", "contents")
+  with_files(() => {
+    scenarios.main_host().edit_disk(disk => { disk.denied = [name] })
+    expect run_command("ann bob --planted plants --chapters contents --ceiling 1")
+      == refusal("{name}: access is denied")
+  })
+}
