@@ -12,6 +12,21 @@
   chapter. It limits the chapter's own errors, found or not, and leaves out the planted ones.
 - **What form does the editor's standard take?** It's taken as "a chance of at least P% that at most
   K errors remain". A chance of exactly P% meets it.
+- **Should quotation marks in a note be taken as CSV takes them?** They are, which suits a file that
+  a spreadsheet saved. In one that's typed by hand, `should be "the"` gets the file refused. Worse,
+  two lone ditto marks (`"`) make one note of the rows between them, so those marks go uncounted
+  without a word. Refusing line breaks in a cell would stop that, but also refuse real notes of
+  several lines.
+- **Should a chapter with no marks be able to pass?** With nothing planted in it, nothing shows how
+  good the readers are, so a flawless chapter is sent back after every reading: 4.76% under a
+  ceiling of 20. Their record in other chapters could be used, but chapters would then no longer be
+  weighed apart.
+- **Are two files with the same marks two readers?** They're taken as two who agree, since good
+  readers may. So a copy of one reader's file, given by mistake, can pass a chapter that only one
+  person has read. Refusing them would also refuse true agreement.
+- **Should the ceiling have a limit?** The spec gives none, so there's none. A ceiling that's typed
+  with extra zeros runs for minutes or hours, or uses up the memory, with no warning (README.md has
+  figures). A limit would refuse it at once, but someone has to choose the number.
 
 ## Rules that must always hold
 1. An error counts once, however many readers marked it, and no marked error goes uncounted.
@@ -35,10 +50,11 @@
 - A reader with no marks in a chapter doesn't change its odds, so readers may skip whole chapters.
 - A mark or a planted error that's in no chapter is refused, and so are chapters that share a page.
   Chapters may leave gaps and come in any order, and are reported in that order.
-- One file can't be given as two readers, or as a reader and the planted errors. Two files with the
-  same contents are two readers who agree.
+- One file can't be given as two readers, or as a reader and the planted errors.
 - A planted error that nobody caught is listed, but isn't among the errors that remain.
 - An option with a value can't be given twice, so all the planted errors have to be in one file.
+  A second name after `--planted FILE` is a reader's.
 - `--confidence` needs its percent sign, so that 0.95 is never taken for 0.95%.
 - "Expected left" is the average number remaining, to the nearest tenth, and has no say in a verdict.
+- A line break, a control character or a direction mark in a title or a reader's name is shown as �.
 - After a mistake in the input, no report is printed, even for the chapters that it doesn't touch.
