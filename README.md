@@ -48,7 +48,9 @@ With little overlap the odds lean on the ceiling, so set it generously. With one
 planted, or with no marks at all, they come from the ceiling alone.
 
 The time grows with the square of the ceiling. For two readers, a chapter took 0.02 seconds with a
-ceiling of 10,000, 3 seconds with 100,000 and 37 seconds with 300,000.
+ceiling of 10,000, 3 seconds with 100,000, 37 seconds with 300,000 and over 4 minutes with 1,000,000.
+Without overlap, a table has a row for nearly every number, and each row takes about 200 bytes of
+memory, or far more with `--fractions`.
 
 ## What's proved and what's tested
 Proved, for whatever marks and chapters were read:
@@ -65,7 +67,8 @@ Proved, for whatever marks and chapters were read:
   are just those that don't pass, and the last line asks for no further pass only if there are none.
 - **Your options.** The standard that decides has your `--allow`, and exactly the percentage that
   you typed. An undivided book has every page and your `--ceiling`. A chapter's own ceiling comes
-  before that one, and a number in a cell is read as it's written.
+  before that one, and a number is read as it's written, from the column with its name. Each
+  reader's marks come from that reader's file, and the planted errors from `--planted`.
 - **The table of chances.** Its rows cover each number that could remain, once and in order, with
   the exact chances for those numbers. Numbers share a row only if together they're below 0.01%.
 - **What a row says,** in that table or in the summary. A percentage is the exact chance rounded
@@ -77,14 +80,16 @@ Proved, for whatever marks and chapters were read:
   something else only if reading or writing failed, or the book was refused.
 
 The proofs are about runs that finish. They don't rule out a panic, or running out of time or memory
-under a huge ceiling. src/numerals.stet says what they take a written number to mean.
+under a huge ceiling. src/numerals.stet says what they take a written number to mean. Canceling a
+fraction's common factor is checked on every call, and panics if it would change the value.
 
 Only tested:
-- Reading: splitting the command line into options, their defaults, splitting a file into rows and
-  cells, gathering the rows into marks and chapters, and noticing a file that's given twice.
+- Reading: splitting the command line into options, their defaults, finding a file's separator,
+  splitting it into a heading, rows and cells, that every row is gathered into the marks or the
+  chapters, and noticing a file or an option that's given twice.
 - Putting the report together: that each row lands in its table, the headings, titles, bars and
-  spacing, the lines above each table, the list after "Read again", and that `--all` and
-  `--fractions` take effect.
+  spacing, the lines above each table (including the wording of your standard), the list after
+  "Read again", and that `--all` and `--fractions` take effect.
 - That fractions are in their lowest terms, the wording of refusals, and which of 2 and 3 a failure
   exits with.
 
