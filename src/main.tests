@@ -236,3 +236,66 @@ test "if a file can't be read, there's no verdict from the others" with scenario
       == refusal("{name}: access is denied")
   })
 }
+
+fn joined_rows(file: Str, line: Int) -> CommandResult {
+  refusal("{file}: line {line} of the file: a quotation mark there may be joining rows")
+}
+
+test "ditto marks in a note get the file refused, so that no mark is lost" with scenarios {
+  with_files(() => {
+    write_file("ann", "page,line,note\n1,1,teh\n2,5,\"\n3,7,recieve\n4,2,\"\n5,9,comma\n")
+    write_file("bob", "page,line\n1,1\n2,5\n5,9\n")
+    expect run_command("ann bob --ceiling 10 --allow 1 --confidence 80%") == joined_rows("ann", 3)
+  })
+}
+
+test "nor is a planted error or a chapter lost between ditto marks" with scenarios {
+  with_files(() => {
+    write_file("plants", "note;page;line\nswapped letters;1;1\n\";2;5\n\";3;7\n")
+    expect run_command("ann bob --planted plants --ceiling 10") == joined_rows("plants", 3)
+
+    write_file(
+      "contents",
+      "chapter,first_page,last_page,setter\nThe Harbor,1,9,\"\nThe Storm,10,19,\"\n",
+    )
+    expect run_command("ann bob --chapters contents --ceiling 10") == joined_rows("contents", 2)
+  })
+}
+
+test "a note may run over several lines, unless two of them could be whole rows" with scenarios {
+  long_note = "\"wrong word, I think:\nsee page 3, line 7\n\nask the author\""
+  expected = """
+    == Whole book ==
+    Marks: ann 5, bob 3
+    Found: 5 errors of at most 10, 3 by more than one reader
+
+    Remaining  Chance  Or fewer
+            0  46.15%    46.15%  ##################
+            1  23.07%    69.23%  #########
+            2  13.18%    82.41%  #####
+            3   8.24%    90.65%  ###
+            4   5.49%    96.15%  ##
+            5   3.84%   100.00%  #
+
+    Standard: a chance of at least 80% that at most 1 error remains.
+
+    Chapter     Found  Expected left  Chance  Verdict
+    Whole book      5            1.2  69.23%  read again
+
+    Read again: Whole book
+
+    """
+  with_files(() => {
+    write_file(
+      "ann",
+      "page,line,note\n1,1,teh\n2,5,{long_note}\n3,7,recieve\n"
+        + "4,2,\"should be \"\"the\"\"\"\n5,9,comma\n",
+    )
+    write_file("bob", "page,line\n1,1\n2,5\n5,9\n")
+    expect run_command("ann bob --ceiling 10 --allow 1 --confidence 80%")
+      == CommandResult { exit_code: 1, stdout: expected }
+
+    write_file("ann", "page,line,note\n1,1,\"should read:\nred, white, and blue\"\n2,5,teh\n")
+    expect run_command("ann bob --ceiling 10") == joined_rows("ann", 2)
+  })
+}
