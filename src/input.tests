@@ -72,7 +72,117 @@ test "every mark is read, however the sheet is laid out" (
     }
   }
 
-  expect places(lines.join("\r\n")) == marked
+  expect_marks_unless_joined(lines, "\r\n", between, marked)
+}
+
+// Each of `rows` is as it's written in a sheet of four columns. The sheet is refused at the first
+// row that has three separators on two of its lines, and otherwise every mark is read.
+fn expect_marks_unless_joined(rows: [Text], ending: Str, between: Between, marked: Set<Place>) {
+  text = rows.join(ending)
+  var first_line = 1
+  for row in rows {
+    if row.lines().count(line => line.count(between.mark) >= 3) >= 2 {
+      expect places(text) fails joined_at(first_line)
+      return
+    }
+
+    first_line += row.count("\n") + 1
+  }
+
+  expect places(text) == marked
+}
+
+fn joined_at(line: Int) -> Mistake {
+  Mistake { message: "line {line} of the file: a quotation mark there may be joining rows" }
+}
+
+// How many separators are on each of the note's lines.
+type LongNote = List<Width> where it.size <= 3
+data LongRow { before: LongNote, place: Place, after: LongNote, is_after_gap: Bool }
+
+fn saved(note: LongNote, between: Between, ending: Str) -> Text {
+  quoted(note.map(width => "a" + between.mark.repeat(width)).join(ending))
+}
+
+test "a sheet with long notes is refused just if two lines of a row could be whole rows" (
+  between: Between,
+  is_from_windows: Bool,
+  heading: LongNote?,
+  rows: List<LongRow>,
+) {
+  ending = if is_from_windows { "\r\n" } else { "\n" }
+  other = if heading is some(note) { saved(note, between, ending) } else { "note" }
+  var lines: List<Text> = [["who", "page", "line", other].join(between.mark)]
+  for row in rows {
+    if row.is_after_gap { lines.push("") }
+    (before, after) = (saved(row.before, between, ending), saved(row.after, between, ending))
+    lines.push([before, "{row.place.page}", "{row.place.line}", after].join(between.mark))
+  }
+
+  expect_marks_unless_joined(lines, ending, between, Set.of(rows.map(row => row.place)))
+}
+
+// A comma stands for the file's separator.
+table TypedNote | typed: Str {
+  word          | "teh"
+  ditto         | "\""
+  two_quotes    | "\"\""
+  opening       | "\"teh"
+  closing       | "teh\""
+  opening_list  | "\"a,b"
+  closing_list  | "a,b\""
+  whole_list    | "\"a,b\""
+}
+
+data TypedRow { before: TypedNote?, after: TypedNote? }
+type TypedRows = List<TypedRow> where it.size <= 5
+
+// Each row is on the page with its own number, from 0.
+fn typed_file(heading: Str, rows: [TypedRow], between: Between, cells: fn(Int) -> Text) -> Text {
+  var text = "who,{heading},note\n"
+  for page, row in rows {
+    text.add("{row.before?.typed else ""},{cells(page)},{row.after?.typed else ""}\n")
+  }
+
+  text.replace(",", between.mark)
+}
+
+test "if each line is a whole row, every mark counts or the file is refused" (
+  between: Between,
+  rows: TypedRows,
+) {
+  text = typed_file("page,line", rows, between, page => "{page},7")
+  read = places(text) catch _ { return }
+  expect read.keys().map(place => place.page) == List.filled_by(rows.size, page => page)
+}
+
+test "if each line is a whole row, every chapter counts or the file is refused" (
+  between: Between,
+  rows: TypedRows,
+) {
+  text = typed_file("chapter,first_page,last_page", rows, between, page => "Title,{page},{page}")
+  read = contents(text, 30) catch _ { return }
+  expect read.chapters.map(chapter => chapter.first_page) == List.filled_by(rows.size, page => page)
+}
+
+test "the heading and empty rows can't join rows either" {
+  (text, line) = each(
+    ("page,line,\"\n1,1,teh\n2,5,\"\n3,7,comma\n", 1),
+    ("\u{feff}\n,,\n\",page,line\n\",1,1\n", 3),
+    ("page\tline\tnote\n\t\t\"\n\t\t\"\n", 2),
+    ("\t\t\"\n\t\t\"\npage\tline\tnote\n", 1),
+  )
+  expect places(text) fails joined_at(line)
+}
+
+test "ditto marks in different columns are blamed, and not the number of cells" {
+  expect places("who,page,line,note\nann,1,1,\"\n\",2,5,teh\n") fails joined_at(2)
+}
+
+test "joined rows are found by the file's own separator, if the heading fits several" {
+  expect places("page;line;see also: book, page, line\n3;7;\"\n4;2;\"\n") fails joined_at(2)
+  expect places("page;line;see also: book, page, line\n3;7;\"a, b, c\nd, e, f\"\n").keys()
+    == [Place { page: 3, line: 7 }]
 }
 
 type Word = page | line | book
