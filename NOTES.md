@@ -12,11 +12,6 @@
   chapter. It limits the chapter's own errors, found or not, and leaves out the planted ones.
 - **What form does the editor's standard take?** It's taken as "a chance of at least P% that at most
   K errors remain". A chance of exactly P% meets it.
-- **Should quotation marks in a note be taken as CSV takes them?** They are, which suits a file that
-  a spreadsheet saved. In one that's typed by hand, `should be "the"` gets the file refused. Worse,
-  two lone ditto marks (`"`) make one note of the rows between them, so those marks go uncounted
-  without a word. Refusing line breaks in a cell would stop that, but also refuse real notes of
-  several lines.
 - **Should a chapter with no marks be able to pass?** With nothing planted in it, nothing shows how
   good the readers are, so a flawless chapter is sent back after every reading: 4.76% under a
   ceiling of 20. Their record in other chapters could be used, but chapters would then no longer be
@@ -37,6 +32,8 @@
 5. A chapter passes only when its exact chance meets my standard, and every other chapter is
    recommended for another reading.
 6. A printed chance is never higher than the exact one, so I'm never told 100% while there's doubt.
+7. If each line of my file is a whole row, then every one is counted or the file is refused, whatever
+   its notes say.
 
 ## Other rules
 - A mark that's one line away from another, or from a planted error, is a different error.
@@ -47,6 +44,10 @@
   a row that isn't empty and has more or fewer cells than the heading.
 - A file's separator is the one that gives its heading the columns that are needed. If several do,
   it's the one that fits every row. If several fit, and give different cells, the file is refused.
+- A row may run over several lines, but the file is refused if two of them each have enough of its
+  separator to be a whole row: one fewer than the heading has cells, inside quotation marks or not.
+  That goes for the heading and empty rows too, and the refusal gives the line where the row begins.
+  A line ends with LF or CR LF. Otherwise, quotation marks are read as CSV reads them.
 - A reader with no marks in a chapter doesn't change its odds, so readers may skip whole chapters.
 - A mark or a planted error that's in no chapter is refused, and so are chapters that share a page.
   Chapters may leave gaps and come in any order, and are reported in that order.

@@ -36,6 +36,22 @@ To weigh the whole book as one, leave out the chapters:
 It exits with 0 if every chapter passes, 1 if one should be read again, 2 for a mistake in the input
 and 3 if the report couldn't be written.
 
+## Quotation marks and long notes
+Quotation marks are read as CSV reads them, so a note between them may run over several lines. But
+two ditto marks (`"`) in a column of notes look just the same, and would swallow the rows between
+them. So a file is refused if two or more lines of one row each have enough separators to be a whole
+row, which is one fewer than the heading has cells. Those inside quotation marks count too. The
+message gives the line on which the row begins. In place of a ditto mark, write the word "ditto".
+
+That also refuses a few real notes, such as this one, which has two commas on each line:
+
+    page,line,note
+    1,1,"should read:
+    red, white, and blue"
+
+To get around it, put the note on one line, or save the file with a separator that your notes don't
+use, such as tabs.
+
 ## The odds
 Say that the readers found D of the book's own errors between them, P errors were planted, and the
 readers marked n1, n2, … errors of either kind. Each total N from D to the ceiling has the weight
@@ -86,7 +102,8 @@ fraction's common factor is checked on every call, and panics if it would change
 Only tested:
 - Reading: splitting the command line into options, their defaults, finding a file's separator,
   splitting it into a heading, rows and cells, that every row is gathered into the marks or the
-  chapters, and noticing a file or an option that's given twice.
+  chapters, refusing rows that a quotation mark may have joined, and noticing a file or an option
+  that's given twice.
 - Putting the report together: that each row lands in its table, the headings, titles, bars and
   spacing, the lines above each table (including the wording of your standard), the list after
   "Read again", and that `--all` and `--fractions` take effect.

@@ -13,7 +13,31 @@ data Row { names: [Text], cells: [Text] } where names.size == cells.size
 
 // Passes each row after the heading to `handle`. A mistake in a row gains the row's number.
 fn each_row(text: Str, needed: [Str], optional: [Str], handle: fn(Row) fails Mistake) {
-  split_rows(text, find_separator(text, needed, optional), needed, optional, handle)
+  separator = find_separator(text, needed, optional)
+
+  // Broken CSV is left for `split_rows` to report, in its turn among the other mistakes.
+  if (find_joined_row(text, separator) catch _ { none }) is some(line) {
+    fail Mistake { message: "line {line} of the file: a quotation mark there may be joining rows" }
+  }
+
+  split_rows(text, separator, needed, optional, handle)
+}
+
+// CSV reads the lines between two ditto marks as one long note. This finds the first row that has
+// two lines with enough separators to be whole rows, and returns the line on which it begins.
+fn find_joined_row(text: Str, separator: csv.Separator) -> Size? {
+  var heading = csv.reader(text, separator), rows = csv.reader(text, separator)
+  enough = read_heading(edit heading).size - 1
+  between = "{Char(separator)}"
+  while rows.next() {
+    if not rows.row.any(value => value.has('\n')) { continue }
+    written = rows.row.join(between)
+    if written.split('\n').filter(line => line.count(between) >= enough).size >= 2 {
+      return rows.line
+    }
+  }
+
+  none
 }
 
 fn split_rows(
