@@ -1,21 +1,6 @@
 # Notes
 
 ## Open questions about the spec
-- **Is a total's weight a count of ways, or a share of them?** A bare count always grows with the
-  total, so even readers who agreed on everything would be told that the ceiling is likeliest. The
-  spec says that a large overlap means few are left, so the weight is the ways that give this overlap
-  out of all the ways that the readers could have made as many finds. Before the marks are seen,
-  every total up to the ceiling is equally likely.
-- **Can one line hold two errors?** Marks give only a page and a line, so nothing could say which of
-  two errors another reader saw. A line counts as one error, however often it's marked.
-- **Is the ceiling for a chapter or for the book?** Chapters pass one by one, so it's for each
-  chapter. It limits the chapter's own errors, found or not, and leaves out the planted ones.
-- **What form does the editor's standard take?** It's taken as "a chance of at least P% that at most
-  K errors remain". A chance of exactly P% meets it.
-- **Should a chapter with no marks be able to pass?** With nothing planted in it, nothing shows how
-  good the readers are, so a flawless chapter is sent back after every reading: 4.76% under a
-  ceiling of 20. Their record in other chapters could be used, but chapters would then no longer be
-  weighed apart.
 - **Are two files with the same marks two readers?** They're taken as two who agree, since good
   readers may. So a copy of one reader's file, given by mistake, can pass a chapter that only one
   person has read. Refusing them would also refuse true agreement.
@@ -36,6 +21,14 @@
    its notes say.
 
 ## Other rules
+- A total's weight is its share of the ways: those that give this overlap, out of all the ways that
+  the readers could have made as many finds. All totals up to the ceiling start equally likely.
+- A line holds one error, however often it's marked.
+- The ceiling is for each chapter. It limits the chapter's own errors, found or not, and leaves out
+  the planted ones.
+- The standard is a chance of at least P% that at most K errors remain. Exactly P% meets it.
+- A chapter with no marks is weighed like any other. With nothing planted in it, its odds come from
+  the ceiling alone, so even a flawless chapter may be sent back.
 - A mark that's one line away from another, or from a planted error, is a different error.
 - Pages and lines are whole numbers from 0, so pages with Roman numerals have to be renumbered.
 - Files are UTF-8, with a first row that names the columns. Case doesn't matter there, and a space
