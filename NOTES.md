@@ -1,9 +1,6 @@
 # Notes
 
 ## Open questions about the spec
-- **Are two files with the same marks two readers?** They're taken as two who agree, since good
-  readers may. So a copy of one reader's file, given by mistake, can pass a chapter that only one
-  person has read. Refusing them would also refuse true agreement.
 - **Should the ceiling have a limit?** The spec gives none, so there's none. A ceiling that's typed
   with extra zeros runs for minutes or hours, or uses up the memory, with no warning (README.md has
   figures). A limit would refuse it at once, but someone has to choose the number.
@@ -45,6 +42,9 @@
 - A mark or a planted error that's in no chapter is refused, and so are chapters that share a page.
   Chapters may leave gaps and come in any order, and are reported in that order.
 - One file can't be given as two readers, or as a reader and the planted errors.
+- Readers with the same marks are weighed as two. But after a report, even one that's cut short, each
+  reader who marked just the same places in the whole book as an earlier one gets a warning, which
+  names the first such reader. Marks on planted errors count. Readers with no marks get no warning.
 - A planted error that nobody caught is listed, but isn't among the errors that remain.
 - An option with a value can't be given twice, so all the planted errors have to be in one file.
   A second name after `--planted FILE` is a reader's.

@@ -36,6 +36,12 @@ To weigh the whole book as one, leave out the chapters:
 It exits with 0 if every chapter passes, 1 if one should be read again, 2 for a mistake in the input
 and 3 if the report couldn't be written.
 
+A second copy of one reader's file could pass a chapter that only one person has read. So if a reader
+marked just the same places as an earlier one, a line on standard error says so. Good readers may
+truly agree, so they're still weighed as two, and the report and the exit code don't change.
+
+    typos: warning: copy.csv has the same marks as ann.csv
+
 ## Quotation marks and long notes
 Quotation marks are read as CSV reads them, so a note between them may run over several lines. But
 two ditto marks (`"`) in a column of notes look just the same, and would swallow the rows between
@@ -91,6 +97,8 @@ Proved, for whatever marks and chapters were read:
   down, so it's 100.00% only for a certainty and 0.00% only for an impossibility. A fraction is the
   exact chance. The summary gives the number found, the expected number to the nearest tenth, and
   "passes" just for a chapter that does.
+- **Copies.** A reader is taken for a possible copy just when they have marks and an earlier reader
+  has exactly the same ones, and is matched with the first such reader.
 - **The exit code.** Once the command line is accepted, it's 0 just when the whole report was
   written and every chapter passes, and 1 just when it was written and some chapter doesn't. It's
   something else only if reading or writing failed, or the book was refused.
@@ -107,6 +115,7 @@ Only tested:
 - Putting the report together: that each row lands in its table, the headings, titles, bars and
   spacing, the lines above each table (including the wording of your standard), the list after
   "Read again", and that `--all` and `--fractions` take effect.
+- That each possible copy gets its warning, with the right names.
 - That fractions are in their lowest terms, the wording of refusals, and which of 2 and 3 a failure
   exits with.
 

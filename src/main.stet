@@ -124,8 +124,9 @@ fn describe(problem: review.Problem, names: [Text]) -> Text {
   }
 }
 
-// Returns the report, and whether every chapter passes.
-fn run(options: Options) -> (Text, Bool) {
+data Outcome { text: Text, warnings: List<Text>, all_pass: Bool }
+
+fn run(options: Options) -> Outcome {
   contents = read_contents(options)
   marks = read_marks(options)
   names = options.readers.map(file => Text(file.text()))
@@ -135,7 +136,11 @@ fn run(options: Options) -> (Text, Bool) {
   }
 
   style = report.Style { lists_all: options.all, shows_fractions: options.fractions }
-  (report.write(names, reviews, required, style), review.to_read_again(reviews).is_empty())
+  Outcome {
+    text: report.write(names, reviews, required, style),
+    warnings: report.warnings(names, marks),
+    all_pass: review.to_read_again(reviews).is_empty(),
+  }
 }
 
 // The report was printed in full, and `all_pass` says whether every chapter in it passes.
@@ -185,13 +190,16 @@ fn main() -> u8 {
     or io.write_stdout failed _
 
   options = cli.read<Options>("typos", reject_repeats: true) catch e { return cli.report(e) }
-  (text, passes) = run(options) catch e {
+  outcome = run(options) catch e {
     return io.report(bad_input, "typos: {system.unquoted_line(e.message)}")
   }
 
-  io.write_stdout(text) catch e {
-    return io.report(lost_output, "typos: the report is incomplete: {e}")
+  var code = if outcome.all_pass { 0 } else { read_again }
+  io.write_stdout(outcome.text) catch e {
+    code = io.report(lost_output, "typos: the report is incomplete: {e}")
   }
 
-  if passes { 0 } else { read_again }
+  // These come last, so that a long report doesn't scroll them out of sight.
+  for warning in outcome.warnings { io.print_error("typos: warning: {warning}") }
+  code
 }

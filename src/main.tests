@@ -299,3 +299,63 @@ test "a note may run over several lines, unless two of them could be whole rows"
     expect run_command("ann bob --ceiling 10") == joined_rows("ann", 2)
   })
 }
+
+fn same_marks(later: Str, earlier: Str) -> Text {
+  "typos: warning: {later} has the same marks as {earlier}\n"
+}
+
+test "a reader with another's marks is weighed as usual, with a warning" with scenarios {
+  expected = """
+    == Whole book ==
+    Marks: bob 3, ann 5, copy 3
+    Found: 5 errors of at most 10, 3 by more than one reader
+
+    Remaining  Chance  Or fewer
+            0  72.22%    72.22%  ############################
+            1  18.05%    90.27%  #######
+            2   5.89%    96.17%  ##
+            3   2.30%    98.47%
+            4   1.02%    99.49%
+            5   0.50%   100.00%
+
+    Standard: a chance of at least 80% that at most 1 error remains.
+
+    Chapter     Found  Expected left  Chance  Verdict
+    Whole book      5            0.4  90.27%  passes
+
+    No further pass is needed.
+
+    """
+  with_files(() => {
+    write_file("bob", "page,line\n1,1\n2,5\n5,9\n")
+    write_file("ann", "page,line\n1,1\n2,5\n3,7\n4,2\n5,9\n")
+    write_file("copy", "line;page;note\n9;5;comma\n1;1;teh\n5;2;\n1;1;again\n")
+    expect run_command("bob ann copy --ceiling 10 --allow 1 --confidence 80%")
+      == CommandResult { exit_code: 0, stdout: expected, stderr: same_marks("copy", "bob") }
+  })
+}
+
+test "each copy gets one warning, which names the first reader with those marks" with scenarios {
+  with_files(() => {
+    for name in ["cy", "\u{1b}[1m"] { write_file(name, "page,line\n1,5\n2,8\n") }
+    for name in ["idle", "absent"] { write_file(name, "page,line\n") }
+
+    // Ann agrees with the others in Harbor, but not in the whole book.
+    result = run_command("idle ann bob cy absent \u{1b}[1m --chapters contents --ceiling 9")
+    expect result.exit_code == 1
+    expect result.stderr == same_marks("cy", "bob") + same_marks("\u{fffd}[1m", "bob")
+  })
+}
+
+test "a copy gets no warning after a refusal, but does if the report is cut short" with scenarios {
+  with_files(() => {
+    write_file("cy", "page,line\n1,5\n2,8\n")
+    expect run_command("bob cy --ceiling 1")
+      == refusal("Whole book: the ceiling is 1, but the readers have already found 2")
+
+    process = start_command("bob cy --ceiling 9")
+    process.close_output()
+    expect process.wait_for_exit(1m) == 3
+    expect process.stderr().ends_with(same_marks("cy", "bob"))
+  })
+}

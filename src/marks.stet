@@ -48,6 +48,21 @@ pub fn Marks.missed_plants(self) -> List<Place> {
   missed.sorted_by(place => (place.page, place.line))
 }
 
+// The first earlier reader with just the same marks as this one, whose file this may be a copy of.
+pub fn Marks.first_twin(self, reader: Size) -> Size? {
+  require reader < @readers.size
+  spec own = @readers[reader]
+  claim (result is none) == (own.is_empty() or not @readers[..reader].any(other => other == own))
+  claim if result is some(twin) {
+    twin < reader
+      and every place: Place { @readers[twin].has(place) == own.has(place) }
+      and not @readers[..twin].any(other => other == own)
+  }
+
+  if @readers[reader].is_empty() { return none }
+  @readers[..reader].find_where(earlier => earlier == @readers[reader])
+}
+
 pub fn Marks.tally(self) -> Tally {
   claim never panics
   claim result.found == @found().size and result.planted == @planted.size

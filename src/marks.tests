@@ -21,6 +21,13 @@ test "planted errors count as catches, but not as the book's own" {
   expect marks.missed_plants() == [Place { page: 1, line: 8 }, Place { page: 1, line: 9 }]
 }
 
+test "a twin is the first earlier reader with the same marks, planted or not" {
+  readers: List<List<Line>> = [[], [1, 2], [1, 2, 3], [2, 1], [], [1], [1, 2], [3, 2, 1]]
+  marks = Marks { readers: readers.map(reader => on_lines(reader)), planted: on_lines([3]) }
+  expect List.filled_by(readers.size, reader => marks.first_twin(reader))
+    == [none, none, none, 1, none, none, 1, 2]
+}
+
 test "the tally matches a count made line by line" (
   readers: List<List<Line>>,
   planted: List<Line>,

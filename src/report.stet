@@ -44,6 +44,17 @@ pub fn write(names: [Text], reviews: [Review], standard: Standard, style: Style)
   ].join("\n")
 }
 
+// A copy of one reader's file looks like a second reader who agrees on everything.
+pub fn warnings(names: [Text], marks: Marks) -> List<Text> {
+  var all = List<Text>()
+  for reader, name in names {
+    twin = marks.first_twin(reader) else continue
+    all.push(printf.replace_control_chars("{name} has the same marks as {names[twin]}"))
+  }
+
+  all
+}
+
 fn details(names: [Text], reviewed: Review, style: Style) -> Text {
   [
     "== {title_and_pages(reviewed.chapter)} ==",

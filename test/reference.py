@@ -105,6 +105,15 @@ def report(chapters, names, allowed, confidence, flags):
     return lines, 1 if failing else 0
 
 
+def warnings(chapters, names):
+    marks = [set().union(*shares) for shares in zip(*(chapter.readers for chapter in chapters))]
+    return "".join(
+        f"typos: warning: {name} has the same marks as {names[marks.index(own)]}\n"
+        for at, (name, own) in enumerate(zip(names, marks))
+        if own and own in marks[:at]
+    )
+
+
 def make_chapter(rng, number, reader_count, skills):
     pages = range(1 + number * PAGES_PER_CHAPTER, 1 + (number + 1) * PAGES_PER_CHAPTER)
     places = [(page, line) for page in pages for line in range(1, 36)]
@@ -153,7 +162,7 @@ def check_book(seed, chapter_count, skills):
         printed_lines = filter(None, run.stdout.splitlines())
         for printed, line in zip_longest(printed_lines, lines, fillvalue=""):
             assert printed.split() == line.split(), (seed, flags, printed, line)
-        assert (run.returncode, run.stderr) == (exit_code, ""), (seed, flags)
+        assert (run.returncode, run.stderr) == (exit_code, warnings(chapters, names)), (seed, flags)
     return exit_code
 
 

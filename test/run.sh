@@ -23,6 +23,10 @@ cp ann.csv bob.csv
 expect_exit 1 "$PROGRAM" ann.csv bob.csv --ceiling 4
 expect_text out '66.66%'
 expect_exit 0 "$PROGRAM" ann.csv bob.csv --ceiling 4 --confidence 66%
+expect_text err 'typos: warning: bob.csv has the same marks as ann.csv'
+
+# A warning that can't be written doesn't change the exit code.
+"$PROGRAM" ann.csv bob.csv --ceiling 4 --confidence 66% > out 2> /dev/full
 
 ln ann.csv link.csv
 expect_exit 2 "$PROGRAM" ann.csv link.csv --ceiling 4
