@@ -1,9 +1,7 @@
 # Notes
 
 ## Open questions about the spec
-- **Should the ceiling have a limit?** The spec gives none, so there's none. A ceiling that's typed
-  with extra zeros runs for minutes or hours, or uses up the memory, with no warning (README.md has
-  figures). A limit would refuse it at once, but someone has to choose the number.
+None.
 
 ## Rules that must always hold
 1. An error counts once, however many readers marked it, and no marked error goes uncounted.
@@ -23,6 +21,8 @@
 - A line holds one error, however often it's marked.
 - The ceiling is for each chapter. It limits the chapter's own errors, found or not, and leaves out
   the planted ones.
+- The highest ceiling is 100,000. A higher one is refused before anything is weighed, with a message
+  that gives the limit. That goes for `--ceiling` even if no chapter would use it.
 - The standard is a chance of at least P% that at most K errors remain. Exactly P% meets it.
 - A chapter with no marks is weighed like any other. With nothing planted in it, its odds come from
   the ceiling alone, so even a flawless chapter may be sent back.

@@ -28,7 +28,7 @@ To weigh the whole book as one, leave out the chapters:
 | `MARKS...` | One CSV file for each reader, with the columns `page` and `line`. Marks on the same line of the same page are one error. |
 | `--planted FILE` | The errors that you planted, in the same form. The report lists those that nobody caught. |
 | `--chapters FILE` | A CSV file with the columns `chapter`, `first_page`, `last_page` and, if you like, `ceiling`. |
-| `--ceiling N` | The most errors that a chapter could have, found or not, apart from planted ones. It's needed for any chapter with no ceiling of its own. |
+| `--ceiling N` | The most errors that a chapter could have, found or not, apart from planted ones. It's needed for any chapter with no ceiling of its own. No ceiling can be above 100,000. |
 | `--allow N`, `--confidence P%` | Your standard: a chance of at least P% that at most N errors remain in a chapter. The defaults are 0 and 95%. |
 | `--all` | Gives every number its own row. Otherwise those at either end of a table share a row while their chances add up to less than 0.01%. |
 | `--fractions` | Shows chances as exact fractions. Otherwise they're percentages, rounded down. |
@@ -70,7 +70,7 @@ With little overlap the odds lean on the ceiling, so set it generously. With one
 planted, or with no marks at all, they come from the ceiling alone.
 
 The time grows with the square of the ceiling. For two readers, a chapter took 0.02 seconds with a
-ceiling of 10,000, 3 seconds with 100,000, 37 seconds with 300,000 and over 4 minutes with 1,000,000.
+ceiling of 10,000, and 3 seconds with 100,000, which is the limit.
 Without overlap, a table has a row for nearly every number, and each row takes about 200 bytes of
 memory, or far more with `--fractions`.
 
@@ -91,6 +91,7 @@ Proved, for whatever marks and chapters were read:
   you typed. An undivided book has every page and your `--ceiling`. A chapter's own ceiling comes
   before that one, and a number is read as it's written, from the column with its name. Each
   reader's marks come from that reader's file, and the planted errors from `--planted`.
+- **The limit.** A chapter's own ceiling is accepted just when it's a whole number up to 100,000.
 - **The table of chances.** Its rows cover each number that could remain, once and in order, with
   the exact chances for those numbers. Numbers share a row only if together they're below 0.01%.
 - **What a row says,** in that table or in the summary. A percentage is the exact chance rounded
@@ -103,12 +104,12 @@ Proved, for whatever marks and chapters were read:
   written and every chapter passes, and 1 just when it was written and some chapter doesn't. It's
   something else only if reading or writing failed, or the book was refused.
 
-The proofs are about runs that finish. They don't rule out a panic, or running out of time or memory
-under a huge ceiling. src/numerals.stet says what they take a written number to mean. Canceling a
+The proofs are about runs that finish. They don't rule out a panic, or running out of time or memory.
+src/numerals.stet says what they take a written number to mean. Canceling a
 fraction's common factor is checked on every call, and panics if it would change the value.
 
 Only tested:
-- Reading: splitting the command line into options, their defaults, finding a file's separator,
+- Reading: splitting the command line into options, their defaults and limits, finding a file's separator,
   splitting it into a heading, rows and cells, that every row is gathered into the marks or the
   chapters, refusing rows that a quotation mark may have joined, and noticing a file or an option
   that's given twice.

@@ -3,11 +3,16 @@ import ./marks { Marks, Place }
 
 const last_possible_page: Size = 1 << 56
 
+// The time to weigh a chapter grows with the square of its ceiling.
+pub const highest_ceiling = 100_000
+
+pub type Ceiling = Int where 0 <= it <= highest_ceiling
+
 pub data Chapter {
   title: Text,
   first_page: Size,
   last_page: Size,
-  ceiling: Size,  // the most errors of its own that it could have
+  ceiling: Ceiling,  // the most errors of its own that it could have
 } where first_page <= last_page
 
 pub fn Chapter.has(self, page: Size) -> Bool {
@@ -53,7 +58,7 @@ pub spec fn Contents.is_undivided(self, ceiling: Size) -> Bool {
     and every page: Size { @chapters[0].has(page) }
 }
 
-pub fn Contents.undivided(ceiling: Size) -> Contents {
+pub fn Contents.undivided(ceiling: Ceiling) -> Contents {
   claim result.is_undivided(ceiling)
 
   Contents {

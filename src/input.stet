@@ -1,6 +1,6 @@
 // Reads the editor's CSV files. Columns are found by name, and any others are ignored.
 import csv
-import ./chapters { Chapter, Contents }
+import ./chapters { Ceiling, Chapter, Contents }
 import ./marks { Place }
 import ./numerals
 
@@ -144,18 +144,31 @@ fn cell(row: Row, column: Str) -> Str {
   row.cells[at].trim()
 }
 
-fn number(row: Row, column: Str) -> Size {
-  spec typed = cell(row, column)
-  claim succeeds == (numerals.is_digits(typed) and value_of_digits(typed, 10) <= 1 << 56)
-  claim if succeeds { result == value_of_digits(typed, 10) }
-
+fn digits(row: Row, column: Str) -> Str {
   text = cell(row, column)
   if text.is_empty() or not text.bytes.all(byte => byte.is_digit()) {
     fail Mistake { message: "{column} has to be a whole number, not \"{text}\"" }
   }
 
+  text
+}
+
+fn number(row: Row, column: Str) -> Size {
+  spec typed = cell(row, column)
+  claim succeeds == (numerals.is_digits(typed) and value_of_digits(typed, 10) <= 1 << 56)
+  claim if succeeds { result == value_of_digits(typed, 10) }
+
   too_large = Mistake { message: "{column} is too large" }
-  Size.of(text.to_int() else fail too_large) else fail too_large
+  Size.of(digits(row, column).to_int() else fail too_large) else fail too_large
+}
+
+fn own_ceiling(row: Row) -> Ceiling {
+  spec typed = cell(row, "ceiling")
+  claim succeeds == (numerals.is_digits(typed) and value_of_digits(typed, 10) <= 100_000)
+  claim if succeeds { result == value_of_digits(typed, 10) }
+
+  too_high = Mistake { message: "ceiling must be 0 to {chapters.highest_ceiling}" }
+  Ceiling.of(digits(row, "ceiling").to_int() else fail too_high) else fail too_high
 }
 
 // Reads a reader's marks, or the planted errors. A place that's repeated counts once.
@@ -175,7 +188,7 @@ fn place(row: Row) -> Place {
 }
 
 // Reads the list of chapters. One with no ceiling of its own gets `usual_ceiling`.
-pub fn contents(text: Str, usual_ceiling: Size?) -> Contents {
+pub fn contents(text: Str, usual_ceiling: Ceiling?) -> Contents {
   // Each chapter is added just as its row gave it.
   claim before chapter(_, usual) { usual == usual_ceiling }
   claim before Contents.add(_, added) { last chapter returned read and read == added }
@@ -191,7 +204,7 @@ pub fn contents(text: Str, usual_ceiling: Size?) -> Contents {
   all
 }
 
-fn chapter(row: Row, usual_ceiling: Size?) -> Chapter {
+fn chapter(row: Row, usual_ceiling: Ceiling?) -> Chapter {
   claim if succeeds {
     result.first_page == value_of_digits(cell(row, "first_page"), 10)
       and result.last_page == value_of_digits(cell(row, "last_page"), 10)
@@ -211,7 +224,7 @@ fn chapter(row: Row, usual_ceiling: Size?) -> Chapter {
   (first_page, last_page) = (number(row, "first_page"), number(row, "last_page"))
   if last_page < first_page { fail Mistake { message: "last_page is before first_page" } }
   ceiling = if not cell(row, "ceiling").is_empty() {
-    number(row, "ceiling")
+    own_ceiling(row)
   } else {
     usual_ceiling
       else fail Mistake { message: "the chapter has no ceiling, and there's no --ceiling" }

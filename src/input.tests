@@ -275,6 +275,12 @@ test "a chapter's own ceiling comes before the usual one" {
   expect contents("chapter,first_page,last_page\nOne,1,9\n", 30).chapters[0].ceiling == 30
 }
 
+test "a chapter's ceiling may be as high as 100,000" {
+  text =
+    "chapter,first_page,last_page,ceiling\nOne,1,9,{each("100000", "000000000000000000100000")}"
+  expect contents(text, none).chapters[0].ceiling == 100_000
+}
+
 test "mistakes in the list of chapters are refused" {
   (rows, message) = each(
     ("", "there are no chapters"),

@@ -2,7 +2,7 @@
 import cli
 import io
 import system
-import ./chapters { Contents }
+import ./chapters { Ceiling, Contents }
 import ./input
 import ./marks { Marks, Place }
 import ./report
@@ -15,7 +15,7 @@ data Options {
   planted: cli.File?,   // the errors that were planted on purpose, in the same form
   chapters: cli.File?,  // CSV with the columns chapter, first_page, last_page and perhaps ceiling
   // the most errors that a chapter could have, found or not, apart from planted ones
-  ceiling: Size?,
+  ceiling: Ceiling?,
   allow: Size = 0,  // how many errors may remain in a chapter
   confidence: Confidence = standard.usual_confidence,  // how sure that has to be
   all: Bool,  // give every number remaining its own row, however unlikely it is
@@ -36,6 +36,12 @@ Options is cli.Cli {
 const read_again: u8 = 1
 const bad_input: u8 = 2
 const lost_output: u8 = 3
+
+// For a number that's too long for an Int, the library's message leaves out the limit.
+fn with_ceiling_limit(e: cli.Error) -> cli.Error {
+  if e.reason is not :invalid or "{e.name}" != "--ceiling" { return e }
+  cli.invalid("typos", "--ceiling must be 0 to {chapters.highest_ceiling}")
+}
 
 fn read_text(file: cli.File) -> Text {
   io.read_text(file.path()) catch e { fail input.Mistake { message: e.unquoted() } }
@@ -189,7 +195,10 @@ fn main() -> u8 {
     or review.review_book failed _
     or io.write_stdout failed _
 
-  options = cli.read<Options>("typos", reject_repeats: true) catch e { return cli.report(e) }
+  options = cli.read<Options>("typos", reject_repeats: true) catch e {
+    return cli.report(with_ceiling_limit(e))
+  }
+
   outcome = run(options) catch e {
     return io.report(bad_input, "typos: {system.unquoted_line(e.message)}")
   }

@@ -175,6 +175,23 @@ test "a ceiling below the number found is refused" with scenarios {
   })
 }
 
+test "a ceiling above 100,000 is refused with the limit, even if it isn't needed" with scenarios {
+  ceiling = each("100001", "6000000", "9000000000000000000", "99999999999999999999999")
+  with_files(() => {
+    harbor = "chapter,first_page,last_page,ceiling\nThe Harbor,1,9,10\n"
+    write_file("contents", harbor)
+    expect run_command("ann bob --chapters contents --ceiling 100000").exit_code == 1
+
+    too_high = refusal("--ceiling must be 0 to 100000 (see --help)")
+    expect run_command("ann bob --ceiling {ceiling}") == too_high
+    expect run_command("ann bob --chapters contents --ceiling {ceiling}") == too_high
+
+    write_file("contents", "{harbor}The Storm,10,19,{ceiling}\n")
+    expect run_command("ann bob --chapters contents")
+      == refusal("contents: row 3: ceiling must be 0 to 100000")
+  })
+}
+
 test "one file can't stand for two readers, or for a reader and the planted errors" with scenarios {
   with_files(() => {
     expect run_command("ann bob ./ann --ceiling 9") == refusal("ann and ./ann are the same file")

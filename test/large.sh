@@ -19,7 +19,7 @@ awk 'BEGIN {
 grep -q '^All chapters  *200,000 ' out
 grep -q '^No further pass is needed' out
 
-# A very high ceiling leaves the odds of readers who agree all but unchanged.
+# The highest ceiling leaves the odds of readers who agree all but unchanged.
 head -n 101 reader0.csv > ann.csv
 cp ann.csv bob.csv
 "$PROGRAM" ann.csv bob.csv --ceiling 100000 > out
