@@ -58,6 +58,12 @@ That also refuses a few real notes, such as this one, which has two commas on ea
 To get around it, put the note on one line, or save the file with a separator that your notes don't
 use, such as tabs.
 
+The rule takes the heading as CSV reads it, so keep lone quotation marks out of the heading. One that
+is closed in an earlier column of a later line makes the heading wider than any line. If no ordinary
+row follows, that can't be told from a long heading over an empty sheet. And if the heading names the
+columns under two separators, as `page;line;see also: book, page, line` does, the rule goes by the
+one under which the rows are valid CSV.
+
 ## The odds
 Say that the readers found D of the book's own errors between them, P errors were planted, and the
 readers marked n1, n2, … errors of either kind. Each total N from D to the ceiling has the weight
@@ -105,14 +111,14 @@ Proved, for whatever marks and chapters were read:
   something else only if reading or writing failed, or the book was refused.
 
 The proofs are about runs that finish. They don't rule out a panic, or running out of time or memory.
-src/numerals.stet says what they take a written number to mean. Canceling a
-fraction's common factor is checked on every call, and panics if it would change the value.
+src/numerals.stet says what they take a written number to mean. Canceling a fraction's common factor
+is checked on every call, and panics if it would change the value.
 
 Only tested:
-- Reading: splitting the command line into options, their defaults and limits, finding a file's separator,
-  splitting it into a heading, rows and cells, that every row is gathered into the marks or the
-  chapters, refusing rows that a quotation mark may have joined, and noticing a file or an option
-  that's given twice.
+- Reading: splitting the command line into options, their defaults and limits, finding a file's
+  separator, splitting it into a heading, rows and cells, that every row is gathered into the marks
+  or the chapters, refusing rows that a quotation mark may have joined, and noticing a file or an
+  option that's given twice.
 - Putting the report together: that each row lands in its table, the headings, titles, bars and
   spacing, the lines above each table (including the wording of your standard), the list after
   "Read again", and that `--all` and `--fractions` take effect.
@@ -122,4 +128,6 @@ Only tested:
 
 The formula itself is tested against a count of everything that up to three readers could find among
 five errors. Every line of the built program's report is compared with a separate calculation in
-Python, on 40 generated books, with and without `--all` and `--fractions`.
+Python, on 40 generated books, with and without `--all` and `--fractions`. Generated files with
+quotation marks and line breaks in their notes test that no whole row is lost, and just which files
+are refused.
