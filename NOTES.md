@@ -4,7 +4,8 @@
 None.
 
 ## Rules that must always hold
-1. An error counts once, however many readers marked it, and no marked error goes uncounted.
+1. An error counts once, however many readers marked it, and no marked error goes uncounted. No mark
+   is dropped or moved except by my ruling.
 2. A planted error never counts as one of the book's own.
 3. No chance goes to a total below the number already found, or above the ceiling.
 4. The odds are exact: each total's chance is in proportion to its share of the ways, and the chances
@@ -13,7 +14,9 @@ None.
    recommended for another reading.
 6. A printed chance is never higher than the exact one, so I'm never told 100% while there's doubt.
 7. If each line of my file is a whole row, then every one is counted or the file is refused, whatever
-   its notes say.
+   its notes say. Only a row of rulings whose ruling is empty is ignored.
+8. The order of my rulings never matters.
+9. Giving a sheet of queries back unedited changes no odds and no verdict.
 
 ## Other rules
 - A total's weight is its share of the ways: those that give this overlap, out of all the ways that
@@ -26,7 +29,8 @@ None.
 - The standard is a chance of at least P% that at most K errors remain. Exactly P% meets it.
 - A chapter with no marks is weighed like any other. With nothing planted in it, its odds come from
   the ceiling alone, so even a flawless chapter may be sent back.
-- A mark that's one line away from another, or from a planted error, is a different error.
+- A mark that's one line away from another, or from a planted error, is a different error, unless a
+  ruling moves it there.
 - Pages and lines are whole numbers from 0, so pages with Roman numerals have to be renumbered.
 - Files are UTF-8, with a first row that names the columns. Case doesn't matter there, and a space
   may stand for an underscore. Other columns and empty rows are ignored, and cells may be separated
@@ -45,6 +49,7 @@ None.
 - Readers with the same marks are weighed as two. But after a report, even one that's cut short, each
   reader who marked just the same places in the whole book as an earlier one gets a warning, which
   names the first such reader. Marks on planted errors count. Readers with no marks get no warning.
+  This goes by the files as given, whatever the rulings are.
 - A planted error that nobody caught is listed, but isn't among the errors that remain.
 - An option with a value can't be given twice, so all the planted errors have to be in one file.
   A second name after `--planted FILE` is a reader's.
@@ -52,3 +57,16 @@ None.
 - "Expected left" is the average number remaining, to the nearest tenth, and has no say in a verdict.
 - A line break, a control character or a direction mark in a title or a reader's name is shown as �.
 - After a mistake in the input, no report is printed, even for the chapters that it doesn't touch.
+- A ruling covers every reader's mark at its place: `stet` drops them, `move` counts them at another
+  place, and `keep` leaves them. Every count and check in the report uses the marks as ruled.
+- A row with no ruling is ignored even if its page or line is no number, and isn't a second ruling.
+- Rulings are refused for an unknown word, a move without both numbers, two on one place, a place
+  that no reader's file has, `stet` or `move` on a planted error, or a move to a place that's ruled
+  `stet` or `move`, which includes its own. The refusal names the file and one row at fault.
+- `keep` on a planted error that a reader marked is accepted, and the error stays planted.
+- A mark that's moved out of every chapter is refused at its new place, and the refusal says so.
+- `--queries` lists each place in the readers' files that has a ruling or is undecided: no ruling, not
+  planted, and just one reader's after the rulings. With `--rulings`, the report counts those rows.
+- A place that marks were only moved to gets no row, but may be suggested as a destination.
+- With `--queries`, the file after `--chapters` isn't opened, so it needn't exist.
+- A reader's or planted file is refused if its heading has a `ruling` column, even with no rows.
