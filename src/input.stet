@@ -12,8 +12,17 @@ pub data Mistake { message: Text }
 data Row { names: [Text], cells: [Text] } where names.size == cells.size
 
 // Passes each row after the heading to `handle`. A mistake in a row gains the row's number.
-fn each_row(text: Str, needed: [Str], optional: [Str], handle: fn(Row) fails Mistake) {
+fn each_row(
+  text: Str,
+  needed: [Str],
+  optional: [Str],
+  handle: fn(Row) fails Mistake,
+  refuses_rulings: Bool = false,
+) {
   separator = find_separator(text, needed, optional)
+  if refuses_rulings and has_columns(text, separator, ["ruling"]) {
+    fail Mistake { message: "it has a column called ruling, so it can only be given to --rulings" }
+  }
 
   // Broken CSV is left for `split_rows` to report, in its turn among the other mistakes.
   if (find_joined_row(text, separator) catch _ { none }) is some(line) {
@@ -174,7 +183,9 @@ fn own_ceiling(row: Row) -> Ceiling {
 // Reads a reader's marks, or the planted errors. A place that's repeated counts once.
 pub fn places(text: Str) -> Set<Place> {
   var all = Set<Place>()
-  each_row(text, ["page", "line"], [], row => { all.add(place(row)) })
+
+  // A sheet of rulings that was taken for a reader would second every doubtful mark.
+  each_row(text, ["page", "line"], [], row => { all.add(place(row)) }, refuses_rulings: true)
   all
 }
 

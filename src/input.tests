@@ -294,3 +294,20 @@ test "mistakes in the list of chapters are refused" {
     message: Text(message),
   }
 }
+
+test "a file with a ruling column isn't taken for marks, even if it has no rows" {
+  text = each(
+    "page,line,ruling\n3,7,\n",
+    "page,line,ruling,to_page,to_line,marked_by\n",
+    "\u{feff};;\r\n RULING ;Page;Line\r\nstet;3;7\r\n",
+  )
+  expect places(text) fails Mistake {
+    message: "it has a column called ruling, so it can only be given to --rulings",
+  }
+}
+
+test "other files may speak of a ruling" {
+  text = each("page,line,my ruling\n3,7,ruling\n", "page;line;see: ruling, page, line\n3;7;none\n")
+  expect places(text).keys() == [Place { page: 3, line: 7 }]
+  expect contents("chapter,first_page,last_page,ruling\nOne,1,9,stet\n", 30).chapters.size == 1
+}

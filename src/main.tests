@@ -376,3 +376,11 @@ test "a copy gets no warning after a refusal, but does if the report is cut shor
     expect process.stderr().ends_with(same_marks("cy", "bob"))
   })
 }
+
+test "a sheet of rulings can't stand for a reader, or for the planted errors" with scenarios {
+  with_files(() => {
+    write_file("sheet", "page,line,ruling,to_page,to_line,marked_by\n3,3,,,,ann\n")
+    expect run_command("ann bob {each("sheet", "--planted sheet")} --ceiling 9")
+      == refusal("sheet: it has a column called ruling, so it can only be given to --rulings")
+  })
+}
