@@ -1,15 +1,20 @@
 // Reads the editor's CSV files. Columns are found by name, and any others are ignored.
 import csv
 import ./chapters { Ceiling, Chapter, Contents }
-import ./marks { Place }
+import ./marks { Marks, Place }
 import ./numerals
+import ./rulings { Entry, Refusal, Ruling, Rulings }
 
 const separators: [csv.Separator; 4] = [',', ';', '\t', '|']
 
 // What's wrong with a file, in words for the editor.
 pub data Mistake { message: Text }
 
-data Row { names: [Text], cells: [Text] } where names.size == cells.size
+data Row { number: Size, names: [Text], cells: [Text] } where names.size == cells.size
+
+fn in_row(row_number: Size, message: Str) -> Mistake {
+  Mistake { message: "row {row_number}: {message}" }
+}
 
 // Passes each row after the heading to `handle`. A mistake in a row gains the row's number.
 fn each_row(
@@ -77,8 +82,8 @@ fn split_rows(
         fail csv.ParseError { line: rows.line, kind: :wrong_cell_count }
       }
 
-      handle(Row { names, cells: rows.row }) catch e {
-        fail Mistake { message: "row {rows.row_number}: {e.message}" }
+      handle(Row { number: rows.row_number, names, cells: rows.row }) catch e {
+        fail in_row(rows.row_number, e.message)
       }
     }
   } catch csv.ParseError(e) {
@@ -242,4 +247,37 @@ fn chapter(row: Row, usual_ceiling: Ceiling?) -> Chapter {
   }
 
   Chapter { title, first_page, last_page, ceiling }
+}
+
+// Reads the editor's rulings on these marks. A row with no ruling is ignored.
+pub fn rulings_on(text: Str, marks: Marks) -> Rulings {
+  var entries = List<Entry>()
+  each_row(text, ["page", "line", "ruling"], ["to_page", "to_line"], row => {
+    if entry(row) is some(read) { entries.push(read) }
+  })
+
+  Rulings.of(entries, marks) catch refusal { fail in_row(refusal.entry.row, describe(refusal)) }
+}
+
+fn entry(row: Row) -> Entry? {
+  word = cell(row, "ruling")
+  ruling: Ruling = match word.lower_ascii() {
+    "" => return none
+    "stet" => :stet
+    "move" => :move(Place { page: number(row, "to_page"), line: number(row, "to_line") })
+    "keep" => :keep
+    else => fail Mistake { message: "ruling has to be stet, move or keep, not \"{word}\"" }
+  }
+
+  Entry { row: row.number, place: place(row), ruling }
+}
+
+fn describe(refusal: Refusal) -> Text {
+  ruled = refusal.entry.place
+  match refusal.fault {
+    :ruled_twice => "{ruled} already has a ruling"
+    :unmarked => "no reader marked {ruled}"
+    :planted => "{ruled} is a planted error, so it can't be ruled stet or move"
+    :destination_ruled(to) => "marks can't be moved to {to}, which is itself ruled stet or move"
+  }
 }

@@ -311,3 +311,48 @@ test "other files may speak of a ruling" {
   expect places(text).keys() == [Place { page: 3, line: 7 }]
   expect contents("chapter,first_page,last_page,ruling\nOne,1,9,stet\n", 30).chapters.size == 1
 }
+
+// One reader marked line 7 of the first four pages, and the last of those errors was planted.
+fn read_rulings(text: Str) -> List<Ruling?> {
+  marked = List.filled_by(4, at => Place { page: at + 1, line: 7 })
+  read = rulings_on(text, Marks { readers: [Set.of(marked)], planted: Set.of([marked[3]]) })
+  marked.map(mark => read.on(mark))
+}
+
+test "rulings are read in any letter case, and only a move reads its destination" {
+  text = "Ruling;Page;Line;To page;To line\n STET ;1;7;x;\nMove;2;007;9;0\nkeeP;3;7;1;7\n"
+  expect read_rulings(text) == [:stet, :move(Place { page: 9, line: 0 }), :keep, none]
+  expect read_rulings("page,line,ruling\n1,7,stet\n") == [:stet, none, none, none]
+}
+
+test "a row with no ruling is ignored, whatever else it says" {
+  text = "page,line,ruling,to_page,to_line\n1,7,,2,7\n1,7,keep,,\n99,99, ,,\nxii,,,x,\n"
+  expect read_rulings(text) == [:keep, none, none, none]
+}
+
+test "a mistake in the rulings is refused with its row" {
+  (row, message) = each(
+    ("2,7,drop,,", "ruling has to be stet, move or keep, not \"drop\""),
+    ("2,x,keep,,", "line has to be a whole number, not \"x\""),
+    ("2,7,move,,8", "to_page has to be a whole number, not \"\""),
+    ("2,7,move,2,-8", "to_line has to be a whole number, not \"-8\""),
+    ("01,7,stet,,", "page 1 line 7 already has a ruling"),
+    ("2,8,keep,,", "no reader marked page 2 line 8"),
+    ("4,7,stet,,", "page 4 line 7 is a planted error, so it can't be ruled stet or move"),
+    ("2,7,move,1,7", "marks can't be moved to page 1 line 7, which is itself ruled stet or move"),
+  )
+  text = "page,line,ruling,to_page,to_line\n1,7,stet,,\n3,7,,,\n{row}\n3,7,keep,,\n"
+  expect read_rulings(text) fails Mistake { message: "row 4: {message}" }
+}
+
+test "rulings need their columns, and can't be lost between ditto marks" {
+  expect read_rulings("page,line\n1,7\n") fails Mistake {
+    message: "the first row has to name a column called ruling",
+  }
+
+  expect read_rulings("page,line,ruling\n1,7,move\n") fails Mistake {
+    message: "row 2: to_page has to be a whole number, not \"\"",
+  }
+
+  expect read_rulings("page,line,ruling,why\n1,7,stet,\"\n2,7,stet,\"\n") fails joined_at(2)
+}

@@ -7,6 +7,7 @@ import ./input
 import ./marks { Marks, Place }
 import ./report
 import ./review
+import ./rulings { Rulings }
 import ./standard { Confidence, Standard }
 
 // Gives the odds for how many errors the proofreaders have left in a book.
@@ -14,6 +15,8 @@ data Options {
   readers: Readers,     // each reader's marks, as CSV with the columns page and line
   planted: cli.File?,   // the errors that were planted on purpose, in the same form
   chapters: cli.File?,  // CSV with the columns chapter, first_page, last_page and perhaps ceiling
+  // CSV with the columns page, line, ruling (stet, move or keep) and perhaps to_page and to_line
+  rulings: cli.File?,
   // the most errors that a chapter could have, found or not, apart from planted ones
   ceiling: Ceiling?,
   allow: Size = 0,  // how many errors may remain in a chapter
@@ -28,6 +31,7 @@ Options is cli.Cli {
   readers as "MARKS",
   planted as "--planted FILE",
   chapters as "--chapters FILE",
+  rulings as "--rulings FILE",
   ceiling as "--ceiling N",
   allow as "--allow N",
   confidence as "--confidence PERCENT"
@@ -97,6 +101,14 @@ fn read_marks(options: Options) -> Marks {
   }
 }
 
+fn read_rulings(options: Options, marks: Marks) -> Rulings {
+  file = options.rulings else return Rulings.empty()
+  text = read_text(file)
+  input.rulings_on(text, marks) catch e {
+    fail input.Mistake { message: "{file.text()}: {e.message}" }
+  }
+}
+
 fn read_contents(options: Options) -> Contents {
   claim if options.chapters is none {
     if options.ceiling is some(ceiling) { succeeds and result.is_undivided(ceiling) } else { fails }
@@ -122,9 +134,12 @@ fn read_contents(options: Options) -> Contents {
   }
 }
 
-fn describe(problem: review.Problem, names: [Text]) -> Text {
+fn describe(problem: review.Problem, names: [Text], decided: Rulings) -> Text {
   match problem {
-    :stray_mark(reader, place) => "{names[reader]}: {place} isn't in any chapter"
+    :stray_mark(reader, place) => {
+      cause = if decided.moves_marks_to(place) { ", and a ruling moves a mark there" } else { "" }
+      "{names[reader]}: {place} isn't in any chapter{cause}"
+    }
     :stray_plant(place) => "the planted error at {place} isn't in any chapter"
     :ceiling_too_low(chapter, found) => "{chapter.title}: the ceiling is {chapter.ceiling}, but the readers have already found {found}"
   }
@@ -134,17 +149,22 @@ data Outcome { text: Text, warnings: List<Text>, all_pass: Bool }
 
 fn run(options: Options) -> Outcome {
   contents = read_contents(options)
-  marks = read_marks(options)
+  given = read_marks(options)
+  decided = read_rulings(options, given)
   names = options.readers.map(file => Text(file.text()))
+
+  // Rulings can make honest readers alike, so copies are looked for in the files as given.
+  warnings = report.warnings(names, given)
+  marks = decided.apply(given)
   required = Standard { allowed: options.allow, confidence: options.confidence }
   reviews = review.review_book(marks, contents, required) catch problem {
-    fail input.Mistake { message: describe(problem, names) }
+    fail input.Mistake { message: describe(problem, names, decided) }
   }
 
   style = report.Style { lists_all: options.all, shows_fractions: options.fractions }
   Outcome {
     text: report.write(names, reviews, required, style),
-    warnings: report.warnings(names, marks),
+    warnings,
     all_pass: review.to_read_again(reviews).is_empty(),
   }
 }
@@ -156,14 +176,24 @@ spec fn was_reported(all_pass: Bool) -> Bool {
   } and io.write_stdout returned _
 }
 
+// These are the marks and the rulings in the files that the command line names.
+spec fn were_read(options: Options, marks: Marks, decided: Rulings) -> Bool {
+  any read_marks(given) returned read { given == options and identical(read, marks) }
+    and any read_rulings(given, checked) returned read {
+      given == options and identical(checked, marks) and identical(read, decided)
+    }
+}
+
 fn main() -> u8 {
-  // The book is judged once, on the files and by the standard that the command line gives.
+  // The book is judged once, on the files as ruled and by the standard that the command line gives.
   claim review.review_book.calls.size <= 1
   claim before review.review_book(marks, contents, required) {
     any cli.read<Options>(_, _, _, _, _) returned options {
       required.allowed == options.allow
         and required.confidence == options.confidence
-        and any read_marks(given) returned read { given == options and identical(read, marks) }
+        and any Rulings.apply(decided, read) returned ruled {
+          were_read(options, read, decided) and identical(ruled, marks)
+        }
         and any read_contents(given) returned read { given == options and read == contents }
     }
   }
@@ -192,6 +222,7 @@ fn main() -> u8 {
     or cli.read<Options> failed _
     or read_contents failed _
     or read_marks failed _
+    or read_rulings failed _
     or review.review_book failed _
     or io.write_stdout failed _
 

@@ -384,3 +384,56 @@ test "a sheet of rulings can't stand for a reader, or for the planted errors" wi
       == refusal("sheet: it has a column called ruling, so it can only be given to --rulings")
   })
 }
+
+fn write_rulings(rows: Str) {
+  write_file("sheet", "page,line,ruling,to_page,to_line\n{rows}")
+}
+
+test "a moved mark belongs to the chapter where it lands, and catches a plant" with scenarios {
+  with_files(() => {
+    write_rulings("2,8,move,4,9\n")
+    printed =
+      run_command("ann bob --planted plants --chapters contents --ceiling 9 --rulings sheet")
+    expect printed.stdout.contains("Marks: ann 1, bob 1\nFound: 1 error of at most 4")
+    expect printed.stdout.contains("Marks: ann 2, bob 1\nFound: 0 errors of at most 9")
+    expect printed.stdout.contains("Planted: 2, 2 caught\n")
+  })
+}
+
+test "a ruling can cure a stray mark or an exceeded ceiling, or cause one" with scenarios {
+  with_files(() => {
+    write_file("cy", "page,line\n5,1\n")
+    arguments = "ann cy --chapters contents --ceiling 0 --rulings sheet"
+    write_rulings("5,1,stet,,\n3,3,move,2,8\n")
+    expect run_command(arguments).exit_code == 1
+    write_rulings("5,1,move,3,3\n")
+    expect run_command(arguments)
+      == refusal("Storm: the ceiling is 0, but the readers have already found 1")
+    write_rulings("3,3,move,30,3\n")
+    expect run_command(arguments)
+      == refusal("ann: page 30 line 3 isn't in any chapter, and a ruling moves a mark there")
+  })
+}
+
+test "the warning about copies goes by the files as given" with scenarios {
+  with_files(() => {
+    write_file("cy", "page,line\n1,5\n2,8\n")
+    write_rulings("1,5,stet,,\n2,8,stet,,\n")
+    expect run_command("bob cy --ceiling 9 --rulings sheet").stderr == same_marks("cy", "bob")
+    write_rulings("3,3,stet,,\n")
+    expect run_command("ann bob --ceiling 9 --rulings sheet").stderr == ""
+  })
+}
+
+test "a mistake in the rulings names their file" with scenarios {
+  with_files(() => {
+    arguments = "ann bob --ceiling 9 --rulings sheet"
+    expect run_command(arguments) == refusal("sheet: no such file or folder")
+    write_rulings("1,5,move,2,8\n2,8,move,1,5\n")
+    expect run_command(arguments) == refusal(
+      "sheet: row 2: marks can't be moved to page 2 line 8, which is itself ruled stet or move"
+    )
+    expect run_command("{arguments} --rulings sheet")
+      == refusal("--rulings was given twice (see --help)")
+  })
+}

@@ -55,7 +55,12 @@ fn Rulings.landing(self, mark: Place) -> Place? {
   }
 }
 
-pub fn Rulings.apply(self, marks: Marks) -> Marks {
+pub fn Rulings.moves_marks_to(self, place: Place) -> Bool {
+  @by_place.any((_, ruling) => ruling == :move(place))
+}
+
+pub fn Rulings.apply(self, take marks: Marks) -> Marks {
+  if @by_place.is_empty() { return marks }
   Marks {
     readers: marks.readers.map(reader => Set.of(reader.filter_map(mark => @landing(mark)))),
     planted: marks.planted,
