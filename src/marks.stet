@@ -14,10 +14,10 @@ pub data Marks { readers: List<Set<Place>>, planted: Set<Place> }
 // How many readers marked the place.
 pub fn Marks.finders(self, place: Place) -> Size { @readers.count(reader => reader.has(place)) }
 
-// The book's own errors that were found. Since it's a set, each one counts once.
-pub fn Marks.found(self) -> Set<Place> {
+// The places that any reader marked.
+pub fn Marks.marked(self) -> Set<Place> {
   claim every place: Place {
-    result.has(place) == (@readers.any(reader => reader.has(place)) and not @planted.has(place))
+    result.has(place) == @readers.any(reader => reader.has(place))
   }
 
   var marked = Set<Place>()
@@ -29,7 +29,16 @@ pub fn Marks.found(self) -> Set<Place> {
     marked.add_all(reader)
   }
 
-  marked.difference(@planted)
+  marked
+}
+
+// The book's own errors that were found. Since it's a set, each one counts once.
+pub fn Marks.found(self) -> Set<Place> {
+  claim every place: Place {
+    result.has(place) == (@readers.any(reader => reader.has(place)) and not @planted.has(place))
+  }
+
+  @marked().difference(@planted)
 }
 
 // The planted errors that nobody marked, in the order of the book.
