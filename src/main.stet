@@ -1,10 +1,11 @@
-// Reads the editor's files and options, and prints the report.
+// Reads the editor's files and options, and prints the report or a sheet of queries.
 import cli
 import io
 import system
 import ./chapters { Ceiling, Contents }
 import ./input
 import ./marks { Marks, Place }
+import ./queries
 import ./report
 import ./review
 import ./rulings { Rulings }
@@ -23,6 +24,7 @@ data Options {
   confidence: Confidence = standard.usual_confidence,  // how sure that has to be
   all: Bool,  // give every number remaining its own row, however unlikely it is
   fractions: Bool,  // show chances as exact fractions, not as percentages rounded down
+  queries: Bool,  // print no report, but a sheet of the doubtful marks to fill in for --rulings
 }
 
 type Readers = List<cli.File> where it.size > 0
@@ -145,13 +147,21 @@ fn describe(problem: review.Problem, names: [Text], decided: Rulings) -> Text {
   }
 }
 
-data Outcome { text: Text, warnings: List<Text>, all_pass: Bool }
+data Outcome { text: Text, warnings: List<Text> = [], needs_another_pass: Bool = false }
 
-fn run(options: Options) -> Outcome {
+fn Options.names(self) -> List<Text> { @readers.map(file => Text(file.text())) }
+
+fn list_queries(options: Options) -> Outcome {
+  given = read_marks(options)
+  listed = queries.list(given, read_rulings(options, given))
+  Outcome { text: report.sheet(options.names(), given, listed) }
+}
+
+fn judge_book(options: Options) -> Outcome {
   contents = read_contents(options)
   given = read_marks(options)
   decided = read_rulings(options, given)
-  names = options.readers.map(file => Text(file.text()))
+  names = options.names()
 
   // Rulings can make honest readers alike, so copies are looked for in the files as given.
   warnings = report.warnings(names, given)
@@ -165,7 +175,7 @@ fn run(options: Options) -> Outcome {
   Outcome {
     text: report.write(names, reviews, required, style),
     warnings,
-    all_pass: review.to_read_again(reviews).is_empty(),
+    needs_another_pass: not review.to_read_again(reviews).is_empty(),
   }
 }
 
@@ -184,6 +194,11 @@ spec fn were_read(options: Options, marks: Marks, decided: Rulings) -> Bool {
     }
 }
 
+// The command line was accepted, and `is_sheet` says whether it has --queries.
+spec fn was_asked_for(is_sheet: Bool) -> Bool {
+  any cli.read<Options>(_, _, _, _, _) returned options { options.queries == is_sheet }
+}
+
 fn main() -> u8 {
   // The book is judged once, on the files as ruled and by the standard that the command line gives.
   claim review.review_book.calls.size <= 1
@@ -198,23 +213,33 @@ fn main() -> u8 {
     }
   }
 
-  // The report is of those reviews and that standard, and it's all that is printed.
+  // The report is of those reviews and that standard.
   claim before report.write(_, reviews, stated, _) {
     any review.review_book(_, _, required) returned judged {
       identical(judged, reviews) and required == stated
     }
   }
 
+  // Just one of the report and the sheet is printed, whichever was asked for.
   claim before io.write_stdout(printed) {
-    any report.write(_, _, _, _) returned text { printed == text }
+    if was_asked_for(is_sheet: true) {
+      any report.sheet(_, _, _) returned text { printed == text }
+    } else {
+      any report.write(_, _, _, _) returned text { printed == text }
+    }
   }
 
   claim io.write_stdout.calls.size <= 1
   claim never uses Stdout except [io.write_stdout, cli.read, cli.report]
 
-  // Once the command line is accepted, 0 means that every chapter passes, and 1 that some don't.
-  claim if not cli.read<Options> failed _ {
+  // If a report is asked for, 0 means that every chapter passes, and 1 that some don't.
+  claim if not cli.read<Options> failed _ and not was_asked_for(is_sheet: true) {
     (result == 0) == was_reported(all_pass: true) and (result == 1) == was_reported(all_pass: false)
+  }
+
+  // A sheet needs no chapters or ceiling, and 0 means that all of it was printed.
+  claim if was_asked_for(is_sheet: true) {
+    read_contents never called and result != 1 and (result == 0) == (io.write_stdout returned _)
   }
 
   // Any other exit has a cause, so a sound book always gets its report.
@@ -230,13 +255,17 @@ fn main() -> u8 {
     return cli.report(with_ceiling_limit(e))
   }
 
-  outcome = run(options) catch e {
+  outcome = (if options.queries { list_queries(options) } else { judge_book(options) }) catch e {
     return io.report(bad_input, "typos: {system.unquoted_line(e.message)}")
   }
 
-  var code = if outcome.all_pass { 0 } else { read_again }
+  var code = if outcome.needs_another_pass { read_again } else { 0 }
   io.write_stdout(outcome.text) catch e {
-    code = io.report(lost_output, "typos: the report is incomplete: {e}")
+    code = if options.queries {
+      io.report(lost_output, "typos: the sheet is incomplete: {e}")
+    } else {
+      io.report(lost_output, "typos: the report is incomplete: {e}")
+    }
   }
 
   // These come last, so that a long report doesn't scroll them out of sight.

@@ -4,9 +4,10 @@ import unicode
 import ./bands { Band }
 import ./chapters { Chapter }
 import ./fraction { Fraction }
-import ./marks { Marks }
+import ./marks { Marks, Place }
 import ./numerals
 import ./odds { Odds }
+import ./queries { Query }
 import ./review { Review }
 import ./standard { Standard }
 
@@ -53,6 +54,39 @@ pub fn warnings(names: [Text], marks: Marks) -> List<Text> {
   }
 
   all
+}
+
+// The queries as CSV, for the editor to fill in. `given` has the marks as they are in the files.
+pub fn sheet(names: [Text], given: Marks, queries: [Query]) -> Text {
+  shown = names.map(name => printf.replace_control_chars(name))
+  var text = "page,line,ruling,to_page,to_line,marked_by\n"
+  for query in queries {
+    place = query.place
+    text.add("{place.page},{place.line},{ruling_cells(query)},{marked_by(shown, given, place)}\n")
+  }
+
+  text
+}
+
+// The columns ruling, to_page and to_line.
+fn ruling_cells(query: Query) -> Text {
+  match query.status {
+    :ruled(:stet) => "stet,,"
+    :ruled(:move(to)) => "move,{to.page},{to.line}"
+    :ruled(:keep) => "keep,,"
+    :undecided(some(to)) => ",{to.page},{to.line}"
+    :undecided(none) => ",,"
+  }
+}
+
+fn marked_by(names: [Text], given: Marks, place: Place) -> Text {
+  var finders = List<Str>()
+  for at, reader in given.readers {
+    if reader.has(place) { finders.push(names[at]) }
+  }
+
+  cell = finders.join(" + ")
+  if cell.has(',') or cell.has('"') { "\"{cell.replace("\"", "\"\"")}\"" } else { cell }
 }
 
 fn details(names: [Text], reviewed: Review, style: Style) -> Text {
