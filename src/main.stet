@@ -165,6 +165,7 @@ fn judge_book(options: Options) -> Outcome {
 
   // Rulings can make honest readers alike, so copies are looked for in the files as given.
   warnings = report.warnings(names, given)
+  listed = if options.rulings is none { none } else { queries.list(given, decided) }
   marks = decided.apply(given)
   required = Standard { allowed: options.allow, confidence: options.confidence }
   reviews = review.review_book(marks, contents, required) catch problem {
@@ -173,7 +174,7 @@ fn judge_book(options: Options) -> Outcome {
 
   style = report.Style { lists_all: options.all, shows_fractions: options.fractions }
   Outcome {
-    text: report.write(names, reviews, required, style),
+    text: report.write(names, reviews, listed, required, style),
     warnings,
     needs_another_pass: not review.to_read_again(reviews).is_empty(),
   }
@@ -214,7 +215,7 @@ fn main() -> u8 {
   }
 
   // The report is of those reviews and that standard.
-  claim before report.write(_, reviews, stated, _) {
+  claim before report.write(_, reviews, _, stated, _) {
     any review.review_book(_, _, required) returned judged {
       identical(judged, reviews) and required == stated
     }
@@ -225,7 +226,7 @@ fn main() -> u8 {
     if was_asked_for(is_sheet: true) {
       any report.sheet(_, _, _) returned text { printed == text }
     } else {
-      any report.write(_, _, _, _) returned text { printed == text }
+      any report.write(_, _, _, _, _) returned text { printed == text }
     }
   }
 

@@ -550,3 +550,127 @@ test "a sheet that can't be written isn't taken for a success" with scenarios {
     expect process.stderr().starts_with("typos: the sheet is incomplete")
   })
 }
+
+const doubtful_report = "{doubtful_book} --ceiling 20 --allow 1 --confidence 90%"
+
+test "a sheet that's given back unedited adds only its own line to the report" with scenarios {
+  expected = """
+    == Whole book ==
+    Marks: ann.csv 10, bob.csv 11
+    Found: 12 errors of at most 20, 6 by more than one reader
+    Planted: 2, 2 caught
+
+    Remaining  Chance  Or fewer
+            0  19.77%    19.77%  #######
+            1  22.84%    42.62%  #########
+            2  18.74%    61.36%  #######
+            3  13.61%    74.98%  #####
+            4   9.41%    84.39%  ###
+            5   6.38%    90.78%  ##
+            6   4.30%    95.09%  #
+            7   2.91%    98.01%  #
+            8   1.98%   100.00%
+
+    Rulings: 0 stet, 0 move, 0 keep, 6 undecided
+
+    Standard: a chance of at least 90% that at most 1 error remains.
+
+    Chapter     Found  Expected left  Chance  Verdict
+    Whole book     12            2.3  42.62%  read again
+
+    Read again: Whole book
+
+    """
+  with_doubtful_marks(() => {
+    write_file("sheet.csv", sheet_heading + doubtful_rows)
+    expect run_command("{doubtful_report} --rulings sheet.csv")
+      == CommandResult { exit_code: 1, stdout: expected }
+    expect run_command(doubtful_report).stdout
+      == expected.replace("Rulings: 0 stet, 0 move, 0 keep, 6 undecided\n\n", "")
+  })
+}
+
+test "a sound book passes once its doubtful marks are ruled on" with scenarios {
+  filled_in = """
+    2,30,stet,,,bob.csv
+    4,10,,4,11,ann.csv
+    4,11,Move,4,10,bob.csv
+    7,15,STET,,,ann.csv
+    9,4,move,9,2,bob.csv
+    11,6,keep,,,bob.csv
+
+    """
+  expected = """
+    == Whole book ==
+    Marks: ann.csv 9, bob.csv 10
+    Found: 8 errors of at most 20, 7 by more than one reader
+    Planted: 2, 2 caught
+
+    Remaining  Chance  Or fewer
+            0  83.91%    83.91%  #################################
+            1  12.48%    96.39%  ####
+            2   2.60%    98.99%  #
+            3   0.67%    99.67%
+            4   0.20%    99.87%
+            5   0.07%    99.95%
+            6   0.02%    99.97%
+            7   0.01%    99.99%
+         8-12  <0.01%   100.00%
+
+    Rulings: 2 stet, 2 move, 1 keep, 0 undecided
+
+    Standard: a chance of at least 90% that at most 1 error remains.
+
+    Chapter     Found  Expected left  Chance  Verdict
+    Whole book      8            0.2  96.39%  passes
+
+    No further pass is needed.
+
+    """
+  with_doubtful_marks(() => {
+    write_file("sheet.csv", sheet_heading + filled_in)
+    expect run_command("{doubtful_report} --rulings sheet.csv")
+      == CommandResult { exit_code: 0, stdout: expected }
+  })
+}
+
+test "the rulings are counted once, after the last chapter" with scenarios {
+  expected = """
+    == One (pages 1-5) ==
+    Marks: ann.csv 2, bob.csv 2
+    Found: 2 errors of at most 2, 2 by more than one reader
+
+    Remaining  Chance  Or fewer
+            0       1         1  ########################################
+
+    == Two (pages 6-10) ==
+    Marks: ann.csv 2, bob.csv 3
+    Found: 3 errors of at most 6, 2 by more than one reader
+
+    Remaining  Chance  Or fewer
+            0     1/2       1/2  ####################
+            1     1/4       3/4  ##########
+            2    3/20      9/10  ######
+            3    1/10         1  ####
+
+    Rulings: 2 stet, 3 move, 0 keep, 0 undecided
+
+    Standard: a chance of at least 95% that no errors remain.
+
+    Chapter       Found  Expected left  Chance  Verdict
+    One               2            0.0       1  passes
+    Two               3            0.9     1/2  read again
+    All chapters      5            0.9
+
+    Read again: Two (pages 6-10)
+
+    """
+  with_files(() => {
+    write_file("ann.csv", "page,line\n0,3\n1,2\n2,5\n2,6\n5,38\n7,7\n")
+    write_file("bob.csv", "page,line\n1,2\n2,5\n3,9\n6,1\n7,7\n80,4\n")
+    write_file("contents", "chapter,first_page,last_page,ceiling\nOne,1,5,2\nTwo,6,10,6\n")
+    write_rulings("0,3,stet,,\n2,6,move,2,5\n3,9,stet,,\n5,38,move,6,1\n80,4,move,8,4\n")
+    expect run_command("ann.csv bob.csv --chapters contents --rulings sheet --fractions")
+      == CommandResult { exit_code: 1, stdout: expected }
+  })
+}

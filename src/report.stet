@@ -35,14 +35,29 @@ fn Style.show(self, chance: Fraction) -> Text {
   if @shows_fractions { chance.lowest_terms() } else { chance.percent() }
 }
 
-// `names` has a name for each reader.
-pub fn write(names: [Text], reviews: [Review], standard: Standard, style: Style) -> Text {
+// `names` has a name for each reader. `queries` is none if no file of rulings was given.
+pub fn write(
+  names: [Text],
+  reviews: [Review],
+  queries: List<Query>?,
+  standard: Standard,
+  style: Style,
+) -> Text {
+  progress = if queries is some(listed) { rulings_line(listed) + "\n\n" } else { "" }
   [
     reviews.map(reviewed => details(names, reviewed, style)).join("\n"),
-    "Standard: a chance of at least {standard.confidence} that {goal(standard)}.\n",
+    "{progress}Standard: a chance of at least {standard.confidence} that {goal(standard)}.\n",
     summary(reviews, style),
     recommendation(reviews),
   ].join("\n")
+}
+
+fn rulings_line(queries: [Query]) -> Text {
+  dropped = queries.count(query => query.status is :ruled(:stet)).with_commas()
+  moved = queries.count(query => query.status is :ruled(:move(_))).with_commas()
+  kept = queries.count(query => query.status is :ruled(:keep)).with_commas()
+  undecided = queries.count(query => query.status is :undecided(_)).with_commas()
+  "Rulings: {dropped} stet, {moved} move, {kept} keep, {undecided} undecided"
 }
 
 // A copy of one reader's file looks like a second reader who agrees on everything.
