@@ -24,3 +24,22 @@ head -n 101 reader0.csv > ann.csv
 cp ann.csv bob.csv
 "$PROGRAM" ann.csv bob.csv --ceiling 100000 > out
 grep -q '^Whole book  *100  *0.0  99.00%  passes' out
+
+# On each of 200,000 lines, two readers count one line apart. The first 1,000 marks of the late one
+# are dropped, the next 1,000 kept, and the rest moved to the line that's suggested.
+for late in 0 1; do
+  awk -v late=$late 'BEGIN {
+    print "page,line"
+    for (n = 0; n < 200000; n++) print int(n / 40) + 1 "," n % 40 * 5 + late
+  }' > late$late.csv
+done
+
+"$PROGRAM" late0.csv late1.csv --queries > sheet.csv
+test "$(wc -l < sheet.csv)" -eq 400001
+awk -F, -v OFS=, '$6 == "late1.csv" { $3 = ++n <= 1000 ? "stet" : n <= 2000 ? "keep" : "move" } 1' \
+  sheet.csv > ruled.csv
+"$PROGRAM" late0.csv late1.csv --rulings ruled.csv --chapters chapters.csv --ceiling 3000 > out \
+  || test $? -eq 1
+grep -q '^Rulings: 1,000 stet, 198,000 move, 1,000 keep, 2,000 undecided$' out
+grep -q '^All chapters  *201,000 ' out
+grep -q '^Read again: Chapter 1 (pages 1-25); Chapter 2 (pages 26-50)$' out
