@@ -260,6 +260,20 @@ pub fn rulings_on(text: Str, marks: Marks) -> Rulings {
 }
 
 fn entry(row: Row) -> Entry? {
+  spec typed = cell(row, "ruling").lower_ascii()
+  claim (typed == "") == (succeeds and result is none)
+  claim if succeeds and result is some(read) {
+    read.place.page == value_of_digits(cell(row, "page"), 10)
+      and read.place.line == value_of_digits(cell(row, "line"), 10)
+      and match read.ruling {
+        :stet => typed == "stet"
+        :move(to) => typed == "move"
+          and to.page == value_of_digits(cell(row, "to_page"), 10)
+          and to.line == value_of_digits(cell(row, "to_line"), 10)
+        :keep => typed == "keep"
+      }
+  }
+
   word = cell(row, "ruling")
   ruling: Ruling = match word.lower_ascii() {
     "" => return none

@@ -104,6 +104,18 @@ fn read_marks(options: Options) -> Marks {
 }
 
 fn read_rulings(options: Options, marks: Marks) -> Rulings {
+  claim if options.rulings is none {
+    succeeds and every place: Place { result.on(place) is none }
+  }
+
+  claim if options.rulings is some(file) and succeeds {
+    any read_text(given) returned text {
+      identical(given, file) and any input.rulings_on(parsed, checked) returned read {
+        parsed == text and identical(checked, marks) and identical(read, result)
+      }
+    }
+  }
+
   file = options.rulings else return Rulings.empty()
   text = read_text(file)
   input.rulings_on(text, marks) catch e {
@@ -219,6 +231,19 @@ fn main() -> u8 {
     any review.review_book(_, _, required) returned judged {
       identical(judged, reviews) and required == stated
     }
+  }
+
+  // The queries are about those files too, and copies are looked for before any ruling.
+  claim before queries.list(marks, decided) {
+    any cli.read<Options>(_, _, _, _, _) returned options { were_read(options, marks, decided) }
+  }
+
+  claim before report.sheet(_, _, listed) {
+    any queries.list(_, _) returned all { all == listed }
+  }
+
+  claim before report.warnings(_, marks) {
+    any read_marks(_) returned read { identical(read, marks) }
   }
 
   // Just one of the report and the sheet is printed, whichever was asked for.
