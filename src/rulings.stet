@@ -141,8 +141,6 @@ pub proof fn order_never_changes_marks(
   require are_alike(first, second), a.are_of(first), b.are_of(second)
   claim a.apply(marks) == b.apply(marks)
 
-  prove every place: Place { a.on(place) == b.on(place) }
-
   same_rulings_give_same_marks(a, b, marks)
 }
 

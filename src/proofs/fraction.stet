@@ -31,8 +31,6 @@ proof fn percentage_reads_back(whole: Int, hundredths: Int) {
   prove decimals == [first, second]
   cut_after_digits(decimal(whole), '.', decimals)
   one_more_digit(decimal(whole), first)
-  one_more_digit(decimal(whole) + [first], second)
-  prove big.power(10, 2) == 100
 }
 
 proof fn fraction_reads_back(above: Int, below: Int) {

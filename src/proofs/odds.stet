@@ -51,11 +51,6 @@ proof fn next_weight(
   multiply_both_sides(weight * all, scale * ways, below * next_ways)
 }
 
-proof fn weight_is_unique(tally: Tally, first: Int, remaining: Int, weight: Int) {
-  require remaining >= 0, weight >= 0, tally.is_weight(first, remaining, weight)
-  claim weight == tally.weight(first, remaining)
-}
-
 // If the next weight is a whole number, multiplying by the ratio gives just that number.
 proof fn leaves_no_remainder(tally: Tally, first: Int, remaining: Int, ratio: Fraction) {
   spec weight = tally.weight(first, remaining)
@@ -121,7 +116,6 @@ proof fn scale_weights(
     ratio.numerator.value(),
     ratio.denominator.value(),
   )
-  weight_is_unique(tally, scaled, remaining + 1, next.numerator.value())
 }
 
 // Every number up to the ceiling has some weight.
