@@ -28,19 +28,96 @@ To weigh the whole book as one, leave out the chapters:
 | `MARKS...` | One CSV file for each reader, with the columns `page` and `line`. Marks on the same line of the same page are one error. |
 | `--planted FILE` | The errors that you planted, in the same form. The report lists those that nobody caught. |
 | `--chapters FILE` | A CSV file with the columns `chapter`, `first_page`, `last_page` and, if you like, `ceiling`. |
+| `--rulings FILE` | Your rulings on doubtful marks, with the columns `page`, `line`, `ruling` and, for a move, `to_page` and `to_line`. |
+| `--queries` | Prints a sheet of the doubtful marks in place of the report, for you to fill in and give to `--rulings`. |
 | `--ceiling N` | The most errors that a chapter could have, found or not, apart from planted ones. It's needed for any chapter with no ceiling of its own. No ceiling can be above 100,000. |
 | `--allow N`, `--confidence P%` | Your standard: a chance of at least P% that at most N errors remain in a chapter. The defaults are 0 and 95%. |
 | `--all` | Gives every number its own row. Otherwise those at either end of a table share a row while their chances add up to less than 0.01%. |
 | `--fractions` | Shows chances as exact fractions. Otherwise they're percentages, rounded down. |
 
 It exits with 0 if every chapter passes, 1 if one should be read again, 2 for a mistake in the input
-and 3 if the report couldn't be written.
+and 3 if the report couldn't be written. With `--queries` there's no verdict, so it exits with 0, 2
+or 3.
 
 A second copy of one reader's file could pass a chapter that only one person has read. So if a reader
 marked just the same places as an earlier one, a line on standard error says so. Good readers may
 truly agree, so they're still weighed as two, and the report and the exit code don't change.
 
     typos: warning: copy.csv has the same marks as ann.csv
+
+## Ruling on doubtful marks
+Readers mark things that aren't errors, and count lines differently. Each such mark looks like an
+error that the others missed, and can send a sound chapter back.
+
+**1. Ask for a sheet** of the marks that just one reader made, apart from planted errors. That needs
+no ceiling or chapters.
+
+    tmp/typos example/ann.csv example/bob.csv --planted example/planted.csv --queries > sheet.csv
+
+**2. Fill in its `ruling` column,** in any letter case. A ruling covers every reader's mark at its
+place, and you may add a row for any other place that a reader marked.
+
+| Ruling | Meaning |
+|-|-|
+| `stet` | It's no error, and the marks are dropped. |
+| `move` | The marks count at `to_page`, `to_line` instead, whether or not anyone marked that place. |
+| `keep` | It's a real error, counted as usual. |
+| empty | It's undecided, and the row is ignored. |
+
+example/rulings.csv is that sheet, with all but one row filled in:
+
+    page,line,ruling,to_page,to_line,marked_by
+    4,25,keep,,,example/ann.csv
+    16,29,stet,,,example/ann.csv
+    21,28,stet,,,example/bob.csv
+    22,4,stet,,,example/ann.csv
+    23,13,stet,,,example/bob.csv
+    23,23,move,23,28,example/ann.csv
+    26,17,,,,example/bob.csv
+
+The sheet suggests a destination if there's a place on the same page, at most two lines away, that
+is planted or another reader's and isn't this reader's. It takes the nearest, or of two, the lower
+line number. Nothing moves until you write `move`. Two readers who are a line apart each get the
+other's place, so move just one of them:
+
+    4,10,,4,11,ann.csv
+    4,11,move,4,10,bob.csv
+
+**3. Give the sheet back.** Every count and check in the report then uses the marks as ruled. Only
+the warning about copies goes by the files as given.
+
+    tmp/typos example/ann.csv example/bob.csv --planted example/planted.csv \
+      --chapters example/chapters.csv --allow 1 --confidence 90% --rulings example/rulings.csv
+
+The report now ends:
+
+    Rulings: 4 stet, 1 move, 1 keep, 1 undecided
+
+    Standard: a chance of at least 90% that at most 1 error remains.
+
+    Chapter       Found  Expected left  Chance  Verdict
+    The Harbor       10            0.2  97.27%  passes
+    The Storm         5            0.7  83.58%  read again
+    All chapters     15            0.9
+
+    Read again: The Storm (pages 15-30)
+
+**4. When another reader joins,** ask for a new sheet with the old one. Your rulings are repeated,
+and the undecided rows and their suggestions go by the marks as ruled. Columns of your own aren't
+carried over. Save it under a new name, since `>` empties a file before `typos` can read it.
+
+    tmp/typos example/ann.csv example/bob.csv cy.csv --planted example/planted.csv \
+      --rulings example/rulings.csv --queries > sheet2.csv
+
+These are refused, with the file's name and a row at fault:
+- any other ruling, or a move without both whole numbers
+- two rulings on one place, even alike
+- a ruling on a place that no reader's file has
+- `stet` or `move` on a planted error
+- a move to a place that's itself ruled `stet` or `move`
+
+A sheet that was taken for a reader would second every doubtful mark, so a reader's or planted file
+is refused if it has a `ruling` column.
 
 ## Quotation marks and long notes
 Quotation marks are read as CSV reads them, so a note between them may run over several lines. But
@@ -81,12 +158,20 @@ Without overlap, a table has a row for nearly every number, and each row takes a
 memory, or far more with `--fractions`.
 
 ## What's proved and what's tested
-Proved, for whatever marks and chapters were read:
-- **The count.** The errors found are exactly the places that some reader marked and that weren't
-  planted, each counted once. Whenever there's a verdict, every mark is in one chapter and no other,
-  and each chapter is weighed on just its own marks.
-- **Refusals.** A book that has been read is refused only if a mark or a planted error is in no
-  chapter, or a ceiling is below the number found, and then it always is.
+Proved, for whatever marks, chapters and rulings were read:
+- **Rulings.** The book is weighed on the marks as ruled. A reader then has a place just if they
+  marked it and it isn't ruled `stet` or `move`, or one of their marks was moved there. The planted
+  errors don't change, and nobody loses one that they caught. Rulings are refused just for the last
+  four reasons in the list above. Their order changes neither that nor the marks as ruled.
+- **Queries.** The sheet's list has each place in the readers' files that's ruled on or undecided,
+  once and in order, and no other. Each has just your ruling, or just the suggestion described
+  above. If the list's rulings are given back, they're accepted, and give the same marks as before.
+  Writing the list as CSV and reading that back are only tested.
+- **The count.** The errors found are exactly the places that some reader has after the rulings and
+  that weren't planted, each counted once. Whenever there's a verdict, every such mark is in one
+  chapter and no other, and each chapter is weighed on just its own marks.
+- **Refusals.** A book that has been read and ruled on is refused only if a mark or a planted error
+  is in no chapter, or a ceiling is below the number found, and then it always is.
 - **The odds.** The totals that are weighed run from the number found to the ceiling. The weights
   are in exactly the proportions above, with nothing lost by rounding, and the chances add up to 1.
   The expected number left is the average by those chances.
@@ -96,7 +181,9 @@ Proved, for whatever marks and chapters were read:
 - **Your options.** The standard that decides has your `--allow`, and exactly the percentage that
   you typed. An undivided book has every page and your `--ceiling`. A chapter's own ceiling comes
   before that one, and a number is read as it's written, from the column with its name. Each
-  reader's marks come from that reader's file, and the planted errors from `--planted`.
+  reader's marks come from that reader's file, the planted errors from `--planted`, and the rulings
+  from `--rulings`. A row that's accepted there has the ruling and the numbers that you wrote, and
+  is ignored just if its ruling is empty.
 - **The limit.** A chapter's own ceiling is accepted just when it's a whole number up to 100,000.
 - **The table of chances.** Its rows cover each number that could remain, once and in order, with
   the exact chances for those numbers. Numbers share a row only if together they're below 0.01%.
@@ -105,10 +192,11 @@ Proved, for whatever marks and chapters were read:
   exact chance. The summary gives the number found, the expected number to the nearest tenth, and
   "passes" just for a chapter that does.
 - **Copies.** A reader is taken for a possible copy just when they have marks and an earlier reader
-  has exactly the same ones, and is matched with the first such reader.
+  gave exactly the same ones, and is matched with the first such reader.
 - **The exit code.** Once the command line is accepted, it's 0 just when the whole report was
   written and every chapter passes, and 1 just when it was written and some chapter doesn't. It's
-  something else only if reading or writing failed, or the book was refused.
+  something else only if reading or writing failed, or the rulings or the book were refused. With
+  `--queries` it's 0 just when the whole sheet was written, and is never 1.
 
 The proofs are about runs that finish. They don't rule out a panic, or running out of time or memory.
 src/numerals.stet says what they take a written number to mean. Canceling a fraction's common factor
@@ -116,18 +204,24 @@ is checked on every call, and panics if it would change the value.
 
 Only tested:
 - Reading: splitting the command line into options, their defaults and limits, finding a file's
-  separator, splitting it into a heading, rows and cells, that every row is gathered into the marks
-  or the chapters, refusing rows that a quotation mark may have joined, and noticing a file or an
-  option that's given twice.
+  separator, splitting it into a heading, rows and cells, that every row is gathered into the marks,
+  the chapters or the rulings, that a well-formed row of rulings is accepted, refusing rows that a
+  quotation mark may have joined, and noticing a file or an option that's given twice, or a sheet
+  that's given as marks.
 - Putting the report together: that each row lands in its table, the headings, titles, bars and
   spacing, the lines above each table (including the wording of your standard), the list after
   "Read again", and that `--all` and `--fractions` take effect.
+- The text of the sheet, including `marked_by`, and the report's line that counts its rows.
 - That each possible copy gets its warning, with the right names.
-- That fractions are in their lowest terms, the wording of refusals, and which of 2 and 3 a failure
-  exits with.
+- That fractions are in their lowest terms, the wording of refusals and the row that they name, and
+  which of 2 and 3 a failure exits with.
 
 The formula itself is tested against a count of everything that up to three readers could find among
 five errors. Every line of the built program's report is compared with a separate calculation in
 Python, on 40 generated books, with and without `--all` and `--fractions`. Generated files with
 quotation marks and line breaks in their notes test that no whole row is lost, and just which files
 are refused.
+
+On 300 generated books, the sheet and the refusals of rulings are compared with a plain model in
+Python, and the report with the one for files that the model corrected. Each is tried again with
+its rulings shuffled, and with its sheet given back unedited.
