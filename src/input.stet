@@ -251,6 +251,10 @@ fn chapter(row: Row, usual_ceiling: Ceiling?) -> Chapter {
 
 // Reads the editor's rulings on these marks. A row with no ruling is ignored.
 pub fn rulings_on(text: Str, marks: Marks) -> Rulings {
+  claim if succeeds {
+    any Rulings.of(_, checked) returned all { identical(checked, marks) and identical(all, result) }
+  }
+
   var entries = List<Entry>()
   each_row(text, ["page", "line", "ruling"], ["to_page", "to_line"], row => {
     if entry(row) is some(read) { entries.push(read) }
