@@ -49,7 +49,6 @@ None.
 - Readers with the same marks are weighed as two. But after a report, even one that's cut short, each
   reader who marked just the same places in the whole book as an earlier one gets a warning, which
   names the first such reader. Marks on planted errors count. Readers with no marks get no warning.
-  This goes by the files as given, whatever the rulings are.
 - A planted error that nobody caught is listed, but isn't among the errors that remain.
 - An option with a value can't be given twice, so all the planted errors have to be in one file.
   A second name after `--planted FILE` is a reader's.
@@ -57,16 +56,15 @@ None.
 - "Expected left" is the average number remaining, to the nearest tenth, and has no say in a verdict.
 - A line break, a control character or a direction mark in a title or a reader's name is shown as �.
 - After a mistake in the input, no report is printed, even for the chapters that it doesn't touch.
-- A ruling covers every reader's mark at its place: `stet` drops them, `move` counts them at another
-  place, and `keep` leaves them. Every count and check in the report uses the marks as ruled.
 - A row with no ruling is ignored even if its page or line is no number, and isn't a second ruling.
-- Rulings are refused for an unknown word, a move without both numbers, two on one place, a place
-  that no reader's file has, `stet` or `move` on a planted error, or a move to a place that's ruled
-  `stet` or `move`, which includes its own. The refusal names the file and one row at fault.
+  Only a move reads `to_page` and `to_line`. A move to its own place is refused.
 - `keep` on a planted error that a reader marked is accepted, and the error stays planted.
 - A mark that's moved out of every chapter is refused at its new place, and the refusal says so.
 - `--queries` lists each place in the readers' files that has a ruling or is undecided: no ruling, not
   planted, and just one reader's after the rulings. With `--rulings`, the report counts those rows.
 - A place that marks were only moved to gets no row, but may be suggested as a destination.
-- With `--queries`, the file after `--chapters` isn't opened, so it needn't exist.
-- A reader's or planted file is refused if its heading has a `ruling` column, even with no rows.
+- `marked_by` names the readers whose own files have the place, in command-line order. It's quoted
+  just when it holds a comma or a quotation mark.
+- With `--queries`, there are no warnings, and the file after `--chapters` isn't opened. The other
+  options are checked as for a report.
+- A `ruling` column gets a reader's or planted file refused even if the file has no rows.
