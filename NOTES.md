@@ -1,7 +1,11 @@
 # Notes
 
 ## Open questions about the spec
-None.
+- Should `--brief` ever round a chance up? Its ticket asks for the nearest whole percent, but rule 6
+  says that a printed chance is never higher than the exact one, and the ticket doesn't lift it. To
+  the nearest, 99.6% would read `100%`, and 94.6% would read `95%` beside "read again" under a
+  standard of 95%. So rule 6 is kept, and they read `99%` and `94%`. The ticket's own examples come
+  out the same either way. Rounding up would need an exception to rule 6.
 
 ## Rules that must always hold
 1. An error counts once, however many readers marked it, and no marked error goes uncounted. No mark
@@ -17,6 +21,8 @@ None.
    its notes say. Only a row of rulings whose ruling is empty is ignored.
 8. The order of my rulings never matters.
 9. Giving a sheet of queries back unedited changes no odds and no verdict.
+10. `--brief` changes no verdict and no exit code.
+11. The brief report has a row for every chapter, in the full report's order.
 
 ## Other rules
 - A total's weight is its share of the ways: those that give this overlap, out of all the ways that
@@ -68,3 +74,5 @@ None.
 - With `--queries`, there are no warnings, and the file after `--chapters` isn't opened. The other
   options are checked as for a report.
 - A `ruling` column gets a reader's or planted file refused even if the file has no rows.
+- `--brief` prints just the end of the report, from the "Rulings:" line or else the "Standard:" line.
+  Its chances are whole percents, rounded down, or `<1%`, unless `--fractions` is given.
