@@ -24,6 +24,7 @@ data Options {
   confidence: Confidence = standard.usual_confidence,  // how sure that has to be
   all: Bool,  // give every number remaining its own row, however unlikely it is
   fractions: Bool,  // show chances as exact fractions, not as percentages rounded down
+  brief: Bool,  // print only the end of the report, with the verdicts
   queries: Bool,  // print no report, but a sheet of the doubtful marks to fill in for --rulings
 }
 
@@ -184,7 +185,12 @@ fn judge_book(options: Options) -> Outcome {
     fail input.Mistake { message: describe(problem, names, decided) }
   }
 
-  style = report.Style { lists_all: options.all, shows_fractions: options.fractions }
+  style = report.Style {
+    lists_all: options.all,
+    shows_fractions: options.fractions,
+    is_brief: options.brief,
+  }
+
   Outcome {
     text: report.write(names, reviews, listed, required, style),
     warnings,

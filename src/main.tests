@@ -239,7 +239,7 @@ test "the marks and the ceiling are needed" with scenarios {
 
 test "a report that can't be written isn't taken for a success" with scenarios {
   with_files(() => {
-    process = start_command("ann bob --ceiling 9")
+    process = start_command("ann bob --ceiling 9{each("", " --brief")}")
     process.close_output()
     expect process.wait_for_exit(1m) == 3
   })
@@ -672,5 +672,51 @@ test "the rulings are counted once, after the last chapter" with scenarios {
     write_rulings("0,3,stet,,\n2,6,move,2,5\n3,9,stet,,\n5,38,move,6,1\n80,4,move,8,4\n")
     expect run_command("ann.csv bob.csv --chapters contents --rulings sheet --fractions")
       == CommandResult { exit_code: 1, stdout: expected }
+  })
+}
+
+test "a brief report is just the end of the full one" with scenarios {
+  expected = """
+    Standard: a chance of at least 95% that no errors remain.
+
+    Chapter     Found  Expected left  Chance  Verdict
+    Whole book      3            1.0   10/29  read again
+
+    Read again: Whole book
+
+    """
+  with_files(() => {
+    write_file("ann", "page,line\n1,1\n2,2\n")
+    write_file("bob", "page,line\n1,1\n3,3\n")
+    expect run_command("ann bob --ceiling 5 --brief --fractions")
+      == CommandResult { exit_code: 1, stdout: expected }
+    expect run_command("ann bob --ceiling 5 --fractions").stdout.ends_with("\n\n{expected}")
+  })
+}
+
+test "--brief has no effect on a sheet" with scenarios {
+  with_files(() => {
+    write_file("ann.csv", "page,line\n1,1\n2,2\n3,3\n4,10\n")
+    write_file("bob.csv", "page,line\n1,1\n2,2\n3,3\n4,11\n")
+    expect run_command("ann.csv bob.csv --brief --queries")
+      == sheet_of("4,10,,4,11,ann.csv\n4,11,,4,10,bob.csv\n")
+  })
+}
+
+test "a brief report is refused for the same mistakes as a full one" with scenarios {
+  mistake = each(
+    "--ceiling 2",
+    "--ceiling 100001",
+    "--chapters contents",
+    "--ceiling 9 dee",
+    "--ceiling 9 --rulings sheet",
+  )
+  with_files(() => {
+    write_file("ann", "page,line\n1,1\n2,2\n3,3\n")
+    write_file("bob", "page,line\n1,1\n")
+    write_rulings("4,4,stet,,\n")
+    refused = run_command("ann bob {mistake}")
+    expect refused.exit_code == 2 and refused.stdout == ""
+    expect run_command("ann bob {mistake} --brief") == refused
   })
 }

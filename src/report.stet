@@ -17,6 +17,7 @@ const bar_length = 40
 pub data Style {
   lists_all: Bool,        // whether even the least likely numbers get a row each
   shows_fractions: Bool,  // in place of percentages
+  is_brief: Bool,         // whether each chapter's details are left out
 }
 
 // The text is the chance, either exactly or rounded down.
@@ -44,12 +45,14 @@ pub fn write(
   style: Style,
 ) -> Text {
   progress = if queries is some(listed) { rulings_line(listed) + "\n\n" } else { "" }
-  [
-    reviews.map(reviewed => details(names, reviewed, style)).join("\n"),
+  ending = [
     "{progress}Standard: a chance of at least {standard.confidence} that {goal(standard)}.\n",
     summary(reviews, style),
     recommendation(reviews),
   ].join("\n")
+
+  if style.is_brief { return ending }
+  reviews.map(reviewed => details(names, reviewed, style)).join("\n") + "\n" + ending
 }
 
 fn rulings_line(queries: [Query]) -> Text {
