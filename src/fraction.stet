@@ -99,6 +99,15 @@ pub fn Fraction.percent(self) -> Text {
   "{split.quotient}.{split.remainder.decimal().pad_start(2, '0')}%"
 }
 
+// Rounds down too, since the nearest whole percent to 99.6% would promise a certainty.
+pub fn Fraction.whole_percent(self) -> Text {
+  claim numerals.is_whole_percentage_for(result, @numerator.value(), @denominator.value())
+  claim if result == "100%" { @numerator.value() >= @denominator.value() }
+
+  whole = @whole_parts(100)
+  if whole.is_zero() { "<1%" } else { "{whole}%" }
+}
+
 // Rounds to the nearest tenth, and a half goes up.
 pub fn Fraction.to_tenths(self) -> Text {
   claim numerals.is_tenths_for(result, @numerator.value(), @denominator.value())

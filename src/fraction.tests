@@ -24,6 +24,20 @@ test "a chance a hair below a percentage is shown as the one before" (hundredths
   expect just_under.percent() == "{decimal.text(hundredths - 1, 2)}%"
 }
 
+test "a whole percent is never above the chance, however near it is" {
+  expect Fraction.of(9727, 10_000).whole_percent() == "97%"
+  expect Fraction.of(2, 3).whole_percent() == "66%"
+  expect Fraction.of(1, 8).whole_percent() == "12%"
+  expect Fraction.of(999_999_999, 1_000_000_000).whole_percent() == "99%"
+  expect Fraction.of(7, 7).whole_percent() == "100%"
+}
+
+test "a chance below 1% has no whole percent" {
+  expect Fraction.of(1, 100).whole_percent() == "1%"
+  expect Fraction.of(1, 101).whole_percent() == "<1%"
+  expect Fraction.of(0, 7).whole_percent() == "<1%"
+}
+
 test "fractions that a float can't tell apart are compared exactly" {
   huge = nat(10).pow(40)
   third = Fraction { numerator: huge, denominator: huge.mul(nat(3)) }

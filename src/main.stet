@@ -24,7 +24,8 @@ data Options {
   confidence: Confidence = standard.usual_confidence,  // how sure that has to be
   all: Bool,  // give every number remaining its own row, however unlikely it is
   fractions: Bool,  // show chances as exact fractions, not as percentages rounded down
-  brief: Bool,  // print only the end of the report, with the verdicts
+  // print only the end of the report, with the verdicts and whole percents, rounded down
+  brief: Bool,
   queries: Bool,  // print no report, but a sheet of the doubtful marks to fill in for --rulings
 }
 

@@ -720,3 +720,132 @@ test "a brief report is refused for the same mistakes as a full one" with scenar
     expect run_command("ann bob {mistake} --brief") == refused
   })
 }
+
+// The marks in The Harbor, the first chapter of the book in example/.
+const anns_harbor =
+  "page,line\n1,11\n2,3\n2,15\n2,21\n3,16\n4,25\n5,28\n7,11\n7,14\n8,22\n9,26\n12,18\n"
+
+const bobs_harbor = "page,line\n1,11\n2,3\n2,15\n2,21\n3,16\n5,28\n7,11\n7,14\n8,22\n9,26\n12,18\n"
+
+test "a brief report gives its chances in whole percents" with scenarios {
+  expected = """
+    Standard: a chance of at least 90% that at most 1 error remains.
+
+    Chapter       Found  Expected left  Chance  Verdict
+    The Harbor       10            0.2     97%  passes
+    The Storm        10            4.0     21%  read again
+    All chapters     20            4.2
+
+    Read again: The Storm (pages 15-30)
+
+    """
+  with_files(() => {
+    write_file("ann", anns_harbor + "15,27\n16,29\n18,13\n20,17\n22,4\n23,11\n23,23\n24,9\n")
+    write_file("bob", bobs_harbor + "15,27\n18,13\n20,17\n21,28\n23,11\n23,13\n24,9\n26,17\n")
+    write_file("plants", "page,line\n2,15\n7,11\n20,17\n23,28\n")
+    write_file(
+      "contents",
+      "chapter,first_page,last_page,ceiling\nThe Harbor,1,14,30\nThe Storm,15,30,20\n",
+    )
+    book = "ann bob --planted plants --chapters contents"
+    expect run_command("{book} --allow 1 --confidence 90% --brief")
+      == CommandResult { exit_code: 1, stdout: expected }
+  })
+}
+
+test "a brief report rounds neither the standard nor the chance that decides" with scenarios {
+  expected = """
+    Standard: a chance of at least 97.25% that at most 1 error remains.
+
+    Chapter     Found  Expected left  Chance  Verdict
+    Whole book     10            0.2     97%  passes
+
+    No further pass is needed.
+
+    """
+  with_files(() => {
+    write_file("ann", anns_harbor)
+    write_file("bob", bobs_harbor)
+    write_file("plants", "page,line\n2,15\n7,11\n")
+    book = "ann bob --planted plants --ceiling 30"
+    expect run_command("{book} --allow 1 --confidence 97.25% --brief{each("", " --all")}")
+      == CommandResult { exit_code: 0, stdout: expected }
+  })
+}
+
+test "a brief report has every chapter in order, however low its chance" with scenarios {
+  expected = """
+    Standard: a chance of at least 95% that no errors remain.
+
+    Chapter       Found  Expected left  Chance  Verdict
+    Three             1            1.5     25%  read again
+    One               1            0.0    100%  passes
+    Two               2           30.0     <1%  read again
+    Four              0           49.5      1%  read again
+    All chapters      4           81.0
+
+    Read again: Three (pages 9-12); Two (pages 5-8); Four (pages 13-14)
+
+    """
+  with_files(() => {
+    write_file("ann", "page,line\n1,1\n5,1\n9,1\n")
+    write_file("bob", "page,line\n1,1\n5,2\n")
+    write_file(
+      "contents",
+      "chapter,first_page,last_page,ceiling\nThree,9,12,4\nOne,1,4,1\nTwo,5,8,60\nFour,13,14,99\n",
+    )
+    expect run_command("ann bob --chapters contents --brief")
+      == CommandResult { exit_code: 1, stdout: expected }
+  })
+}
+
+test "a brief report with rulings begins by counting them" with scenarios {
+  expected = """
+    Rulings: 1 stet, 1 move, 0 keep, 1 undecided
+
+    Standard: a chance of at least 75% that at most 1 error remains.
+
+    Chapter     Found  Expected left  Chance  Verdict
+    Whole book      5            0.6     84%  passes
+
+    No further pass is needed.
+
+    """
+  with_files(() => {
+    write_file("ann", "page,line\n1,1\n2,2\n3,3\n4,10\n6,6\n")
+    write_file("bob", "page,line\n1,1\n2,2\n2,30\n3,3\n4,11\n")
+    write_rulings("4,11,move,4,10\n2,30,stet,,\n")
+    expect run_command("ann bob --ceiling 9 --rulings sheet --allow 1 --confidence 75% --brief")
+      == CommandResult { exit_code: 0, stdout: expected }
+  })
+}
+
+test "a brief report still warns of a copy" with scenarios {
+  expected = """
+    Standard: a chance of at least 75% that no errors remain.
+
+    Chapter     Found  Expected left  Chance  Verdict
+    Whole book      3            0.2     80%  passes
+
+    No further pass is needed.
+
+    """
+  with_files(() => {
+    for name in ["ann", "bob"] { write_file(name, "page,line\n1,1\n2,2\n3,3\n") }
+    expect run_command("ann bob --ceiling 4 --confidence 75% --brief")
+      == CommandResult { exit_code: 0, stdout: expected, stderr: same_marks("bob", "ann") }
+  })
+}
+
+test "a chapter that just misses the standard isn't shown as meeting it" with scenarios {
+  // With no marks, each total is as likely as the next, so the chances are 249 / 250 and 35 / 37.
+  (options, row_end) = each(
+    ("--ceiling 249 --allow 248 --confidence 100%", " 99%  read again\n"),
+    ("--ceiling 36 --allow 34 --confidence 95%", " 94%  read again\n"),
+  )
+  with_files(() => {
+    write_file("idle", "page,line\n")
+    result = run_command("idle {options} --brief")
+    expect result.exit_code == 1 and result.stdout.contains(row_end)
+  })
+}

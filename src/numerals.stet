@@ -40,6 +40,14 @@ pub spec fn is_percentage_for(text: [u8], numerator: Int, denominator: Int) -> B
     and shown.numerator * denominator <= numerator * 10_000 < (shown.numerator + 1) * denominator
 }
 
+// The text is the chance, rounded down to a whole percent, or says that it's below 1%.
+pub spec fn is_whole_percentage_for(text: [u8], numerator: Int, denominator: Int) -> Bool {
+  if numerator * 100 < denominator { return text == "<1%" }
+  percentage_value(text) is some(shown)
+    and shown.denominator == 100
+    and shown.numerator * denominator <= numerator * 100 < (shown.numerator + 1) * denominator
+}
+
 // The text is the number to the nearest tenth, where a half goes up.
 pub spec fn is_tenths_for(text: [u8], numerator: Int, denominator: Int) -> Bool {
   decimal_value(text) is some(shown)

@@ -17,7 +17,7 @@ const bar_length = 40
 pub data Style {
   lists_all: Bool,        // whether even the least likely numbers get a row each
   shows_fractions: Bool,  // in place of percentages
-  is_brief: Bool,         // whether each chapter's details are left out
+  is_brief: Bool,         // whether only the end is printed, in whole percents
 }
 
 // The text is the chance, either exactly or rounded down.
@@ -25,6 +25,8 @@ spec fn Style.is_text_for(self, text: [u8], chance: Fraction) -> Bool {
   (numerator, denominator) = (chance.numerator.value(), chance.denominator.value())
   if @shows_fractions {
     numerals.is_fraction_for(text, numerator, denominator)
+  } else if @is_brief {
+    numerals.is_whole_percentage_for(text, numerator, denominator)
   } else {
     numerals.is_percentage_for(text, numerator, denominator)
   }
@@ -33,7 +35,8 @@ spec fn Style.is_text_for(self, text: [u8], chance: Fraction) -> Bool {
 fn Style.show(self, chance: Fraction) -> Text {
   claim @is_text_for(result, chance)
 
-  if @shows_fractions { chance.lowest_terms() } else { chance.percent() }
+  if @shows_fractions { return chance.lowest_terms() }
+  if @is_brief { chance.whole_percent() } else { chance.percent() }
 }
 
 // `names` has a name for each reader. `queries` is none if no file of rulings was given.
