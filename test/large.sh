@@ -19,6 +19,10 @@ awk 'BEGIN {
 grep -q '^All chapters  *200,000 ' out
 grep -q '^No further pass is needed' out
 
+"$PROGRAM" reader0.csv reader1.csv reader2.csv --chapters chapters.csv --ceiling 3000 --brief > out
+test "$(wc -l < out)" -eq 206
+test "$(grep -c '^Chapter [0-9]*  *1,000  *0.0  *99%  passes$' out)" -eq 200
+
 # The highest ceiling leaves the odds of readers who agree all but unchanged.
 head -n 101 reader0.csv > ann.csv
 cp ann.csv bob.csv

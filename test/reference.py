@@ -35,6 +35,14 @@ def percent(chance):
     return "%d.%02d%%" % divmod(floor(chance * 10_000), 100)
 
 
+def whole_percent(chance):
+    """The nearest whole percent, unless that's above the chance (rule 6 in NOTES.md)."""
+    if chance < Fraction(1, 100):
+        return "<1%"
+    nearest = round(chance * 100)
+    return f"{nearest if nearest <= chance * 100 else nearest - 1}%"
+
+
 def tenths(number):
     return "%d.%d" % divmod(floor(number * 10 + Fraction(1, 2)), 10)
 
@@ -75,13 +83,15 @@ def table(chances, lists_all, show):
 
 def report(chapters, names, allowed, confidence, flags):
     """Returns the lines that aren't blank, and the exit code."""
-    show = str if "--fractions" in flags else percent
+    is_brief = "--brief" in flags
+    show = str if "--fractions" in flags else whole_percent if is_brief else percent
     lines, summary, failing, all_expected = [], [], [], 0
     for chapter in chapters:
         chances = exact_chances(chapter)
-        lines.append(f"== {title_and_pages(chapter)} ==")
-        lines += findings(chapter, names)
-        lines += table(chances, "--all" in flags, show)
+        if not is_brief:
+            lines.append(f"== {title_and_pages(chapter)} ==")
+            lines += findings(chapter, names)
+            lines += table(chances, "--all" in flags, show)
 
         expected = sum(remaining * chance for remaining, chance in enumerate(chances))
         all_expected += expected
@@ -153,7 +163,7 @@ def check_book(seed, chapter_count, skills):
     write_files(chapters, names)
 
     options = f"--planted planted.csv --chapters chapters.csv --allow {allowed}"
-    for flags in map(" ".join, product(["", "--all"], ["", "--fractions"])):
+    for flags in map(" ".join, product(["", "--all"], ["", "--fractions"], ["", "--brief"])):
         arguments = f"{options} --confidence {confidence}% {flags}".split()
         run = subprocess.run(
             [os.environ["PROGRAM"], *names, *arguments], capture_output=True, text=True
