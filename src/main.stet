@@ -240,6 +240,13 @@ fn main() -> u8 {
     }
   }
 
+  // It's brief, or has fractions, just if that was asked for.
+  claim before report.write(_, _, _, _, style) {
+    any cli.read<Options>(_, _, _, _, _) returned options {
+      style.is_brief == options.brief and style.shows_fractions == options.fractions
+    }
+  }
+
   // The queries are about those files too, and copies are looked for before any ruling.
   claim before queries.list(marks, decided) {
     any cli.read<Options>(_, _, _, _, _) returned options { were_read(options, marks, decided) }

@@ -47,6 +47,9 @@ pub fn write(
   standard: Standard,
   style: Style,
 ) -> Text {
+  // However brief the report is, its table of chapters is made from all the reviews.
+  claim any summary(listed, used) returned _ { identical(listed, reviews) and used == style }
+
   progress = if queries is some(listed) { rulings_line(listed) + "\n\n" } else { "" }
   ending = [
     "{progress}Standard: a chance of at least {standard.confidence} that {goal(standard)}.\n",
@@ -125,15 +128,35 @@ fn title_and_pages(chapter: Chapter) -> Text {
   "{title(chapter)} (pages {chapter.first_page}-{chapter.last_page})"
 }
 
+spec fn is_row_for(row: List<Text>, reviewed: Review) -> Bool {
+  row is [name, _, _, _, verdict]
+    and name == title(reviewed.chapter)
+    and (verdict == "passes") == reviewed.verdict.passes
+}
+
 fn summary(reviews: [Review], style: Style) -> Text {
+  // In any style, each chapter has a row with its own verdict, in order, below the heading.
+  claim any unicode.format_table(cells, _) returned text {
+    text == result
+      and cells.size == 1 + reviews.size + if reviews.size > 1 { 1 } else { 0 }
+      and every at in 0..reviews.size { is_row_for(cells[1 + at], reviews[at]) }
+  }
+
   var rows: List<List<Text>> = [["Chapter", "Found", "Expected left", "Chance", "Verdict"]]
-  for reviewed in reviews { rows.push(summary_row(reviewed, style)) }
+  for done, reviewed in reviews {
+    invariant rows.size == 1 + done
+    invariant every at in 0..done { is_row_for(rows[1 + at], reviews[at]) }
+
+    rows.push(summary_row(reviewed, style))
+  }
+
   if reviews.size > 1 { rows.push(totals(reviews)) }
   unicode.format_table(rows, [:left, :right, :right, :right])
 }
 
 fn summary_row(reviewed: Review, style: Style) -> List<Text> {
   spec expected = reviewed.odds.expected
+  claim is_row_for(result, reviewed)
   claim result is [_, found, left, chance, verdict]
     and found == decimal_with_commas(reviewed.odds.tally.found)
     and numerals.is_tenths_for(left, expected.numerator.value(), expected.denominator.value())
