@@ -74,5 +74,3 @@
 - With `--queries`, there are no warnings, and the file after `--chapters` isn't opened. The other
   options are checked as for a report.
 - A `ruling` column gets a reader's or planted file refused even if the file has no rows.
-- `--brief` prints just the end of the report, from the "Rulings:" line or else the "Standard:" line.
-  Its chances are whole percents, rounded down, or `<1%`, unless `--fractions` is given.

@@ -34,6 +34,7 @@ To weigh the whole book as one, leave out the chapters:
 | `--allow N`, `--confidence P%` | Your standard: a chance of at least P% that at most N errors remain in a chapter. The defaults are 0 and 95%. |
 | `--all` | Gives every number its own row. Otherwise those at either end of a table share a row while their chances add up to less than 0.01%. |
 | `--fractions` | Shows chances as exact fractions. Otherwise they're percentages, rounded down. |
+| `--brief` | Prints only the end of the report, with its chances in whole percents, rounded down. |
 
 It exits with 0 if every chapter passes, 1 if one should be read again, 2 for a mistake in the input
 and 3 if the report couldn't be written. With `--queries` there's no verdict, so it exits with 0, 2
@@ -44,6 +45,26 @@ marked just the same places as an earlier one, a line on standard error says so.
 truly agree, so they're still weighed as two, and the report and the exit code don't change.
 
     typos: warning: copy.csv has the same marks as ann.csv
+
+## A brief report
+For a report that fits in an email, add `--brief`. The first command above then prints just this:
+
+    Standard: a chance of at least 90% that at most 1 error remains.
+
+    Chapter       Found  Expected left  Chance  Verdict
+    The Harbor       10            0.2     97%  passes
+    The Storm        10            4.0     21%  read again
+    All chapters     20            4.2
+
+    Read again: The Storm (pages 15-30)
+
+A printed chance is never higher than the exact one, so 99.6% reads `99%`, and only a certainty reads
+`100%`. A chance below 1% reads `<1%`. Verdicts still go by the exact chance, so a chapter that reads
+`97%` may pass a standard of 97.25%.
+
+With `--rulings`, the "Rulings:" line comes first, and with `--fractions`, the chances are exact
+fractions. `--all` has no effect on a brief report, and `--brief` has none on `--queries`. Refusals,
+warnings and the exit code are the same as without it.
 
 ## Ruling on doubtful marks
 Readers mark things that aren't errors, and count lines differently. Each such mark looks like an
@@ -187,10 +208,14 @@ Proved, for whatever marks, chapters and rulings were read:
 - **The limit.** A chapter's own ceiling is accepted just when it's a whole number up to 100,000.
 - **The table of chances.** Its rows cover each number that could remain, once and in order, with
   the exact chances for those numbers. Numbers share a row only if together they're below 0.01%.
-- **What a row says,** in that table or in the summary. A percentage is the exact chance rounded
-  down, so it's 100.00% only for a certainty and 0.00% only for an impossibility. A fraction is the
-  exact chance. The summary gives the number found, the expected number to the nearest tenth, and
-  "passes" just for a chapter that does.
+- **What a row says,** in that table or in the summary. A percentage in the full report is the
+  exact chance rounded down, so it's 100.00% only for a certainty and 0.00% only for an
+  impossibility. A fraction is the exact chance. The summary gives the number found, the expected
+  number to the nearest tenth, and "passes" just for a chapter that does.
+- **The brief report.** What's said here of verdicts and the exit code holds with `--brief` too. Its
+  percentages are the exact chances rounded down to a whole percent, or `<1%` just for those below
+  1%, and 100% only for a certainty. Brief or not, the summary's table is given a row for each
+  chapter, in order, with that chapter's verdict. Laying it out in the report is only tested.
 - **Copies.** A reader is taken for a possible copy just when they have marks and an earlier reader
   gave exactly the same ones, and is matched with the first such reader.
 - **The exit code.** Once the command line is accepted, it's 0 just when the whole report was
@@ -210,7 +235,7 @@ Only tested:
   that's given as marks.
 - Putting the report together: that each row lands in its table, the headings, titles, bars and
   spacing, the lines above each table (including the wording of your standard), the list after
-  "Read again", and that `--all` and `--fractions` take effect.
+  "Read again", that `--all` and `--fractions` take effect, and which parts `--brief` leaves out.
 - The text of the sheet, including `marked_by`, and the report's line that counts its rows.
 - That each possible copy gets its warning, with the right names.
 - That fractions are in their lowest terms, the wording of refusals and the row that they name, and
@@ -218,9 +243,9 @@ Only tested:
 
 The formula itself is tested against a count of everything that up to three readers could find among
 five errors. Every line of the built program's report is compared with a separate calculation in
-Python, on 40 generated books, with and without `--all` and `--fractions`. Generated files with
-quotation marks and line breaks in their notes test that no whole row is lost, and just which files
-are refused.
+Python, on 40 generated books, with and without `--all`, `--fractions` and `--brief`. Generated files
+with quotation marks and line breaks in their notes test that no whole row is lost, and just which
+files are refused.
 
 On 300 generated books, the sheet and the refusals of rulings are compared with a plain model in
 Python, and the report with the one for files that the model corrected. Each is tried again with
