@@ -179,64 +179,71 @@ Without overlap, a table has a row for nearly every number, and each row takes a
 memory, or far more with `--fractions`.
 
 ## What's proved and what's tested
-Proved, for whatever marks, chapters and rulings were read:
+The proofs cover the work from the marks, chapters and rulings that were read to the verdicts and the
+exit code. Of reading the files and printing the report, they cover only pieces. **Putting those
+pieces together is only tested,** even for the report's last line.
+
+Proved, for whatever was read:
 - **Rulings.** The book is weighed on the marks as ruled. A reader then has a place just if they
   marked it and it isn't ruled `stet` or `move`, or one of their marks was moved there. The planted
   errors don't change, and nobody loses one that they caught. Rulings are refused just for the last
   four reasons in the list above. Their order changes neither that nor the marks as ruled.
-- **Queries.** The sheet's list has each place in the readers' files that's ruled on or undecided,
-  once and in order, and no other. Each has just your ruling, or just the suggestion described
+- **Queries.** The list behind the sheet has each place in the readers' files that's ruled on or
+  undecided, once and in order, and no other. Each has your ruling, or the suggestion described
   above. If the list's rulings are given back, they're accepted, and give the same marks as before.
-  Writing the list as CSV and reading that back are only tested.
 - **The count.** The errors found are exactly the places that some reader has after the rulings and
   that weren't planted, each counted once. Whenever there's a verdict, every such mark is in one
   chapter and no other, and each chapter is weighed on just its own marks.
-- **Refusals.** A book that has been read and ruled on is refused only if a mark or a planted error
-  is in no chapter, or a ceiling is below the number found, and then it always is.
+- **Refusals.** After the rulings, a book is refused if and only if a mark or a planted error is in
+  no chapter, or a ceiling is below the number found.
 - **The odds.** The totals that are weighed run from the number found to the ceiling. The weights
   are in exactly the proportions above, with nothing lost by rounding, and the chances add up to 1.
   The expected number left is the average by those chances.
-- **The verdict.** A chapter passes if and only if its exact chance meets the standard. A standard
-  of 100% is never met while the ceiling leaves room for too many errors. The chapters to read again
-  are just those that don't pass, and the last line asks for no further pass only if there are none.
-- **Your options.** The standard that decides has your `--allow`, and exactly the percentage that
-  you typed. An undivided book has every page and your `--ceiling`. A chapter's own ceiling comes
-  before that one, and a number is read as it's written, from the column with its name. Each
-  reader's marks come from that reader's file, the planted errors from `--planted`, and the rulings
-  from `--rulings`. A row that's accepted there has the ruling and the numbers that you wrote, and
-  is ignored just if its ruling is empty.
-- **The limit.** A chapter's own ceiling is accepted just when it's a whole number up to 100,000.
-- **The table of chances.** Its rows cover each number that could remain, once and in order, with
-  the exact chances for those numbers. Numbers share a row only if together they're below 0.01%.
-- **What a row says,** in that table or in the summary. A percentage in the full report is the
-  exact chance rounded down, so it's 100.00% only for a certainty and 0.00% only for an
-  impossibility. A fraction is the exact chance. The summary gives the number found, the expected
-  number to the nearest tenth, and "passes" just for a chapter that does.
-- **The brief report.** What's said here of verdicts and the exit code holds with `--brief` too. Its
-  percentages are the exact chances rounded down to a whole percent, or `<1%` just for those below
-  1%, and 100% only for a certainty. Brief or not, the summary's table is given a row for each
-  chapter, in order, with that chapter's verdict. Laying it out in the report is only tested.
+- **The verdict.** A chapter passes if and only if its exact chance meets the standard, with or
+  without `--brief`. A standard of 100% is never met while the ceiling leaves room for too many
+  errors. The chapters to read again are just those that don't pass.
 - **Copies.** A reader is taken for a possible copy just when they have marks and an earlier reader
-  gave exactly the same ones, and is matched with the first such reader.
+  gave exactly the same ones. They're matched with the first such reader.
 - **The exit code.** Once the command line is accepted, it's 0 just when the whole report was
   written and every chapter passes, and 1 just when it was written and some chapter doesn't. It's
   something else only if reading or writing failed, or the rulings or the book were refused. With
   `--queries` it's 0 just when the whole sheet was written, and is never 1.
+
+Proved of the pieces of reading:
+- **Your options.** The standard that decides has your `--allow`, and exactly the percentage that
+  you typed. An undivided book has every page and your `--ceiling`. The readers' files, `--planted`
+  and `--rulings` are never mixed up or left out.
+- **One row of a file.** If it's accepted, it gives the ruling and the numbers that you wrote, each
+  from the column with its name. A row of rulings is ignored just if its ruling is empty.
+- **A chapter's own ceiling** comes before `--ceiling`, and is never accepted above 100,000.
+
+Proved of the pieces of the report:
+- **The rows of chances** cover each number that could remain, once and in order, with the exact
+  chances for those numbers. Numbers share a row only if together they're below 0.01%.
+- **A written chance.** A percentage is the exact chance rounded down, so it's 100% only for a
+  certainty, and 0.00% only for an impossibility. In whole percents, it's `<1%` just for a chance
+  below 1%. A fraction is the exact chance.
+- **The rows of the summary.** Brief or not, there's one for each chapter, in order, and it says
+  "passes" just if that chapter does. A row is made with the number found, the chance, and the
+  expected number to the nearest tenth.
+- **The last line** says that no further pass is needed just if all the chapters that it's given pass.
 
 The proofs are about runs that finish. They don't rule out a panic, or running out of time or memory.
 src/numerals.stet says what they take a written number to mean. Canceling a fraction's common factor
 is checked on every call, and panics if it would change the value.
 
 Only tested:
-- Reading: splitting the command line into options, their defaults and limits, finding a file's
-  separator, splitting it into a heading, rows and cells, that every row is gathered into the marks,
-  the chapters or the rulings, that a well-formed row of rulings is accepted, refusing rows that a
-  quotation mark may have joined, and noticing a file or an option that's given twice, or a sheet
-  that's given as marks.
-- Putting the report together: that each row lands in its table, the headings, titles, bars and
-  spacing, the lines above each table (including the wording of your standard), the list after
-  "Read again", that `--all` and `--fractions` take effect, and which parts `--brief` leaves out.
-- The text of the sheet, including `marked_by`, and the report's line that counts its rows.
+- The command line: splitting it into options, their defaults and limits, and noticing a file or an
+  option that's given twice.
+- Reading a file: finding its separator, and splitting it into a heading, rows and cells. That a
+  well-formed file is accepted, and every row reaches the marks, the chapters or the rulings
+  unchanged. Refusing rows that a quotation mark may have joined, or a sheet that's given as marks.
+- Putting the report together: that each row lands in its table, each table is under its own
+  chapter, and the last line is given every chapter. That `--all`, `--fractions` and `--brief` take
+  effect, including the choice of whole percents.
+- The rest of the report's text: headings, titles, bars and spacing, the lines above each table
+  (including your standard and the count of rulings), and the list after "Read again".
+- Writing the sheet as CSV, including `marked_by`, and reading it back.
 - That each possible copy gets its warning, with the right names.
 - That fractions are in their lowest terms, the wording of refusals and the row that they name, and
   which of 2 and 3 a failure exits with.
