@@ -56,3 +56,52 @@ In a scratch copy, these five slips together left all 144 claims proved:
 - A chapter's valid ceiling is refused.
 
 The program has none of them. README.md now says where those proofs stop.
+
+## 2027-01-07, second review, at dbdc502
+**No bug found.** The code is the same as above, and those five questions are still open. Six more
+follow. This review didn't go over what's called proved.
+
+### What was tried
+- 500 random books through three rounds of queries and rulings, with a reader joining each time.
+  Each sheet was saved again with its rows and columns shuffled, under any of the four separators.
+  Every ruling carried over, and the exact chances were those for files corrected separately, with
+  the readers in reverse order.
+- 6,000 runs with one of the five example files damaged or cut short. None panicked or printed a
+  terminal code, and each refusal was one line, with no report.
+- By hand: files given in the wrong role, invisible characters, lone CRs, named pipes, a file name
+  that isn't UTF-8, titles in other scripts or like the report's own words, row numbers after blank
+  lines and long notes, and a full or closed standard error.
+- Up to 30,000 errors in a chapter, 1,000 chapters, a high `--allow`, and `--fractions` for readers
+  with little overlap.
+
+### For the owner to decide
+Each follows a rule in the documents, but could hurt. The worst is first. The files are those in
+example/, unless they're described.
+
+1. **A merged list of everyone's marks passes a book with no warning.** `ann.csv bob.csv --ceiling 50`
+   is sent back at 34%. Add a file with the columns `reader,page,line` that has the rows of both, as
+   `*.csv` would if it's in the readers' folder. It's taken for a third reader who missed nothing,
+   and the book passes at 96%. It's a copy of neither file, so a warning of near copies might miss
+   it too.
+2. **A second file of planted errors counts as the book's own.** Put the first two rows of planted.csv
+   in plant1.csv and the rest in plant2.csv. The shell's `--planted plant?.csv` then makes plant2.csv
+   a reader. With `ann.csv bob.csv --ceiling 23 --allow 1`, the book has 22 found and passes at 100%.
+   With planted.csv, it has 20 and is sent back at 64%. That verdict needs a tight ceiling, but the
+   count is wrong under any, and `--brief` doesn't name the readers.
+3. **A `ceiling` column that looks right can be ignored.** This is the first review's second case
+   with nothing misspelled: a no-break space after `ceiling`, or a zero-width space before it, as
+   pasted text may have. The chapter passes at 54%, where its own ceiling sends it back at 34%.
+4. **An old `stet` drops a new reader's mark, and the report doesn't say so.** Let cy.csv have
+   `16,29 / 21,28 / 22,4 / 23,13 / 15,27 / 18,13 / 23,11 / 24,9`, so that it seconds all four places
+   that rulings.csv rules `stet`. Add it to README.md's command with `--rulings`. The Storm passes at
+   95%, where it's sent back at 75% without the rulings. The ticket asks for this, but the only sign
+   is a second name under `marked_by` in a new sheet. Should such places be pointed out?
+5. **`--brief` doesn't show a planted error that nobody caught.** Take
+   `ann.csv bob.csv --planted planted.csv --ceiling 50 --allow 4 --confidence 90% --brief`. The
+   production desk reads "No further pass is needed", with the planted error at page 23 line 28
+   still unmarked. Only the full report lists it.
+6. **`--fractions` can take minutes and gigabytes for five marks.** Give one reader
+   `1,1 / 2,2 / 3,3` and another `1,1 / 4,4 / 5,5`. With `--ceiling 10000`, the full report is 174 MB
+   and takes 6 seconds. With 30,000 it's 1.6 GB, and takes 2 minutes and 3.6 GB of memory. With
+   100,000, it had printed nothing when it was stopped after 200 seconds. Without `--fractions`, that
+   takes 6 seconds. README.md says only that it needs "far more" memory.
