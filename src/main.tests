@@ -849,3 +849,57 @@ test "a chapter that just misses the standard isn't shown as meeting it" with sc
     expect result.exit_code == 1 and result.stdout.contains(row_end)
   })
 }
+
+// The book in example/, whose planted errors are also split between two files.
+fn with_example_book(scene: fn()) {
+  with_files(() => {
+    write_file("ann.csv", anns_harbor + "15,27\n16,29\n18,13\n20,17\n22,4\n23,11\n23,23\n24,9\n")
+    write_file("bob.csv", bobs_harbor + "15,27\n18,13\n20,17\n21,28\n23,11\n23,13\n24,9\n26,17\n")
+    write_file("planted.csv", "page,line\n2,15\n7,11\n20,17\n23,28\n")
+    write_file("plant1.csv", "page,line\n2,15\n7,11\n")
+    write_file("plant2.csv", "page,line\n20,17\n23,28\n")
+    scene()
+  })
+}
+
+fn after_planted(file: Str) -> CommandResult {
+  refusal(
+    "{file} comes straight after the planted file, but planted errors have to be in one file. "
+      + "If it's a reader's, name all the readers side by side"
+  )
+}
+
+test "a second file of planted errors isn't taken for a reader" with scenarios {
+  arguments = each(
+    "ann.csv bob.csv --planted plant1.csv plant2.csv --ceiling 23 --allow 1",
+    "--planted plant1.csv plant2.csv --queries ann.csv bob.csv",
+  )
+  with_example_book(() => { expect run_command(arguments) == after_planted("plant2.csv") })
+}
+
+test "all the readers may come straight after the planted file" with scenarios {
+  expected = """
+    == Whole book ==
+    Marks: ann.csv 20, bob.csv 19
+    Found: 20 errors of at most 23, 13 by more than one reader
+    Planted: 4, 3 caught (missed: page 23 line 28)
+
+    Remaining  Chance  Or fewer
+            0  32.23%    32.23%  ############
+            1  32.48%    64.71%  ############
+            2  22.20%    86.92%  ########
+            3  13.07%   100.00%  #####
+
+    Standard: a chance of at least 95% that at most 1 error remains.
+
+    Chapter     Found  Expected left  Chance  Verdict
+    Whole book     20            1.2  64.71%  read again
+
+    Read again: Whole book
+
+    """
+  with_example_book(() => {
+    expect run_command("--planted planted.csv ann.csv bob.csv --ceiling 23 --allow 1")
+      == CommandResult { exit_code: 1, stdout: expected }
+  })
+}
