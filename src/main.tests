@@ -1,4 +1,5 @@
 // These tests run the real main on a simulated machine.
+import random
 import server/scenarios { CommandResult, run_command, start_command, write_file }
 
 // Ann and Bob agree on two errors. Only Ann caught one of the planted ones.
@@ -901,5 +902,34 @@ test "all the readers may come straight after the planted file" with scenarios {
   with_example_book(() => {
     expect run_command("--planted planted.csv ann.csv bob.csv --ceiling 23 --allow 1")
       == CommandResult { exit_code: 1, stdout: expected }
+  })
+}
+
+test "a name after the planted file's is a reader's only if all the readers stand there" (
+  seed: u64,
+  is_joined: Bool,
+  is_split: Bool,
+  is_sheet: Bool,
+  ends_with_dashes: Bool,
+) with scenarios {
+  planted = "--planted{if is_joined { "=" } else { " " }}plant1.csv"
+  mode = if is_sheet { "--queries" } else { "--all" }
+  var pieces: List<Text> = ["ann.csv", "bob.csv", planted, "--ceiling 30", mode]
+  var rng = random.new(seed)
+  rng.shuffle(edit pieces)
+  next = 1 + (pieces.find(planted) else panic("it was only shuffled"))
+  if is_split { pieces.insert(next, "plant2.csv") }
+  if ends_with_dashes { pieces.extend(["--", "bob"]) }
+  names = pieces.filter(piece => not piece.starts_with("--"))
+  with_example_book(() => {
+    result = run_command(pieces.join(" "))
+    if pieces.get(next) is some(name)
+        and names.has(name)
+        and pieces[next..].first_items(names.size) != names {
+      expect result == after_planted(name)
+    } else {
+      expect result.exit_code <= 1
+      expect result == run_command("{names.join(" ")} --planted plant1.csv --ceiling 30 {mode}")
+    }
   })
 }
