@@ -57,7 +57,8 @@
   names the first such reader. Marks on planted errors count. Readers with no marks get no warning.
 - A planted error that nobody caught is listed, but isn't among the errors that remain.
 - An option with a value can't be given twice, so all the planted errors have to be in one file.
-  A second name after `--planted FILE` is a reader's.
+- A name straight after the planted file's is refused before any file is read, also after
+  `--planted=FILE`. Readers aren't side by side if an option or `--` stands between them.
 - `--confidence` needs its percent sign, so that 0.95 is never taken for 0.95%.
 - "Expected left" is the average number remaining, to the nearest tenth, and has no say in a verdict.
 - A line break, a control character or a direction mark in a title or a reader's name is shown as �.

@@ -40,6 +40,12 @@ It exits with 0 if every chapter passes, 1 if one should be read again, 2 for a 
 and 3 if the report couldn't be written. With `--queries` there's no verdict, so it exits with 0, 2
 or 3.
 
+Planted errors have to be in one file. The shell turns `--planted plant?.csv` into several names, and
+all but the first would be taken for readers. So if a file's name comes straight after the planted
+file's, the run is refused, with `--queries` too, unless all the readers are named right there, side
+by side. `--planted planted.csv ann.csv bob.csv` works, so **a second planted file among those names
+can't be noticed.** It's safest to name the readers first.
+
 A second copy of one reader's file could pass a chapter that only one person has read. So if a reader
 marked just the same places as an earlier one, a line on standard error says so. Good readers may
 truly agree, so they're still weighed as two, and the report and the exit code don't change.
@@ -234,7 +240,7 @@ is checked on every call, and panics if it would change the value.
 
 Only tested:
 - The command line: splitting it into options, their defaults and limits, and noticing a file or an
-  option that's given twice.
+  option that's given twice, or a name straight after the planted file's.
 - Reading a file: finding its separator, and splitting it into a heading, rows and cells. That a
   well-formed file is accepted, and every row reaches the marks, the chapters or the rulings
   unchanged. Refusing rows that a quotation mark may have joined, or a sheet that's given as marks.

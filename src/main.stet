@@ -76,6 +76,23 @@ fn refuse_repeats(files: [cli.File]) {
   }
 }
 
+// The shell turns `--planted plant?.csv` into several names, and all but the first would be
+// readers. Options doesn't keep where each name stood, so this goes by the words as typed.
+fn refuse_second_planted_file(options: Options) {
+  if options.planted is none { return }
+  words = Env.args().map(word => "{word}")
+  at = words.find_where(word => word == "--planted" or word.starts_with("--planted="))
+    else panic("the planted file came from that option")
+  rest = words[at + if words[at] == "--planted" { 2 } else { 1 }..]
+  names = rest[..rest.find_where(word => word.starts_with("-")) else rest.size]
+  if 0 < names.size < options.readers.size {
+    fail input.Mistake {
+      message: "{names[0]} comes straight after the planted file, but planted errors have to be in "
+        + "one file. If it's a reader's, name all the readers side by side",
+    }
+  }
+}
+
 spec fn was_read_from(file: cli.File, places: Set<Place>) -> Bool {
   any read_places(given) returned read { identical(given, file) and identical(read, places) }
 }
@@ -285,6 +302,7 @@ fn main() -> u8 {
   // Any other exit has a cause, so a sound book always gets its report.
   claim result <= 1
     or cli.read<Options> failed _
+    or refuse_second_planted_file failed _
     or read_contents failed _
     or read_marks failed _
     or read_rulings failed _
@@ -295,7 +313,10 @@ fn main() -> u8 {
     return cli.report(with_ceiling_limit(e))
   }
 
-  outcome = (if options.queries { list_queries(options) } else { judge_book(options) }) catch e {
+  outcome = {
+    refuse_second_planted_file(options)
+    if options.queries { list_queries(options) } else { judge_book(options) }
+  } catch e {
     return io.report(bad_input, "typos: {system.unquoted_line(e.message)}")
   }
 
