@@ -933,3 +933,33 @@ test "a name after the planted file's is a reader's only if all the readers stan
     }
   })
 }
+
+const one_chapter = "ann.csv bob.csv --chapters chapters.csv --ceiling 24 --confidence 50%"
+
+test "a ceiling under a pasted heading is used" with scenarios {
+  heading = each("ceiling\u{a0}", "ceiling\u{200b}", "\u{200b}ceiling\u{a0}")
+  expected = """
+    Standard: a chance of at least 50% that no errors remain.
+
+    Chapter  Found  Expected left  Chance  Verdict
+    A           23            1.4     34%  read again
+
+    Read again: A (pages 1-30)
+
+    """
+  with_example_book(() => {
+    write_file("chapters.csv", "chapter,first_page,last_page,{heading}\nA,1,30,90\n")
+    expect run_command("{one_chapter} --brief") == CommandResult { exit_code: 1, stdout: expected }
+  })
+}
+
+test "a sheet with a pasted heading isn't taken for a reader" with scenarios {
+  with_example_book(() => {
+    write_file(
+      "sheet.csv",
+      "page,line,ruling\u{a0},to_page,to_line,marked_by\n4,25,,,,ann.csv\n21,28,,,,bob.csv\n",
+    )
+    expect run_command("ann.csv bob.csv sheet.csv --ceiling 50")
+      == refusal("sheet.csv: it has a column called ruling, so it can only be given to --rulings")
+  })
+}
