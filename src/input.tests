@@ -1,3 +1,5 @@
+import random
+
 test "marks are read as a spreadsheet saves them" {
   text = "\u{feff}Line, Note , PAGE\r\n7,\"teh, twice\",3\r\n,,\r\n\r\n 12 ,,004\r\n"
   expect places(text).keys() == [Place { page: 3, line: 7 }, Place { page: 4, line: 12 }]
@@ -355,4 +357,42 @@ test "rulings need their columns, and can't be lost between ditto marks" {
   }
 
   expect read_rulings("page,line,ruling,why\n1,7,stet,\"\n2,7,stet,\"\n") fails joined_at(2)
+}
+
+// The file with its heading as pasted text may have it: some spaces are no-break ones, and there
+// are zero-width spaces anywhere.
+fn pasted(text: Str, seed: u64) -> Text {
+  var rng = random.new(seed), heading = ""
+  (typed, rows) = text.cut('\n')
+  for char in "{typed}\n".chars {
+    while rng.below(6) == 0 { heading.add("\u{200b}") }
+    heading.push_char(if char == ' ' and rng.below(2) == 0 { '\u{a0}' } else { char })
+  }
+
+  heading + (rows else "")
+}
+
+test "a file is read or refused alike, whether its heading was typed or pasted" (
+  between: Between,
+  seed: u64,
+) {
+  file = each(
+    " Page ,line  ,my ruling\n3,7,a\n",
+    "page,line, ruling \n3,7,\n",
+    "page,line, page\n3,7,4\n",
+    " chapter,first page, last page , Ceiling \nOne,1,9,5\n",
+    "chapter,first_page,last_page,ceiling,ceiling \nOne,1,9,5,6\n",
+    "chapter,first_page,last_page,cei ling\nOne,1,9,5\n",
+    " ruling ,page,line, to page,to line \nmove,1,7,2,8\n",
+  ).replace(",", between.mark)
+  expect all_readings(pasted(file, seed)) == all_readings(file)
+}
+
+// What the file gives as marks, as chapters and as rulings, or why it's refused.
+fn all_readings(text: Str) -> List<Text> {
+  [
+    "{places(text).keys()}" catch e { e.message },
+    "{contents(text, 30).chapters}" catch e { e.message },
+    "{read_rulings(text).filter_map(ruling => ruling)}" catch e { e.message },
+  ]
 }
