@@ -23,6 +23,8 @@
 9. Giving a sheet of queries back unedited changes no odds and no verdict.
 10. `--brief` changes no verdict and no exit code.
 11. The brief report has a row for every chapter, in the full report's order.
+12. A column is read the same with no-break spaces (U+00A0) for its name's spaces, and with or without
+    zero-width spaces (U+200B).
 
 ## Other rules
 - A total's weight is its share of the ways: those that give this overlap, out of all the ways that
@@ -42,6 +44,8 @@
   may stand for an underscore. Other columns and empty rows are ignored, and cells may be separated
   by commas, semicolons, tabs or bars. A file is refused if it has two of a column that's read, or
   a row that isn't empty and has more or fewer cells than the heading.
+- Rule 12 is for the names of columns, and not the cells below them. If a name is in quotation marks,
+  any kind of space outside them is broken CSV, and gets the file refused.
 - A file's separator is the one that gives its heading the columns that are needed. If several do,
   it's the one that fits every row. If several fit, and give different cells, the file is refused.
 - A row may run over several lines, but the file is refused if two of them each have enough of its

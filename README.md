@@ -36,6 +36,9 @@ To weigh the whole book as one, leave out the chapters:
 | `--fractions` | Shows chances as exact fractions. Otherwise they're percentages, rounded down. |
 | `--brief` | Prints only the end of the report, with its chances in whole percents, rounded down. |
 
+In the column names of every file, a no-break space counts as an ordinary space, and a zero-width
+space is ignored, so a heading may be pasted in.
+
 It exits with 0 if every chapter passes, 1 if one should be read again, 2 for a mistake in the input
 and 3 if the report couldn't be written. With `--queries` there's no verdict, so it exits with 0, 2
 or 3.
@@ -244,6 +247,7 @@ Only tested:
 - Reading a file: finding its separator, and splitting it into a heading, rows and cells. That a
   well-formed file is accepted, and every row reaches the marks, the chapters or the rulings
   unchanged. Refusing rows that a quotation mark may have joined, or a sheet that's given as marks.
+  That a pasted heading is read like a typed one.
 - Putting the report together: that each row lands in its table, each table is under its own
   chapter, and the last line is given every chapter. That `--all`, `--fractions` and `--brief` take
   effect, including the choice of whole percents.

@@ -133,7 +133,13 @@ fn reading(text: Str, separator: csv.Separator, needed: [Str], optional: [Str]) 
 
 fn read_heading(edit rows: csv.Reader) -> List<Text> {
   if not next_filled_row(edit rows) { return [] }
-  rows.row.map(name => name.trim().lower_ascii().replace(" ", "_"))
+  rows.row.map(column_name)
+}
+
+// Pasted text may have zero-width and no-break spaces, which the editor can't see.
+fn column_name(written: Str) -> Text {
+  visible = written.replace("\u{200b}", "").replace("\u{a0}", " ")
+  visible.trim().lower_ascii().replace(" ", "_")
 }
 
 // Skips empty rows, which a spreadsheet saves as lines of commas.
