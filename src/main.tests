@@ -963,3 +963,44 @@ test "a sheet with a pasted heading isn't taken for a reader" with scenarios {
       == refusal("sheet.csv: it has a column called ruling, so it can only be given to --rulings")
   })
 }
+
+fn no_ceiling_column(file: Str) -> Text {
+  "typos: warning: {file} has no ceiling column, so --ceiling is used for every chapter\n"
+}
+
+const misspelled_ceiling = "chapter,first_page,last_page,celing\nA,1,30,90\n"
+
+test "a misspelled ceiling gets a warning" with scenarios {
+  expected = """
+    Standard: a chance of at least 50% that no errors remain.
+
+    Chapter  Found  Expected left  Chance  Verdict
+    A           23            0.5     54%  passes
+
+    No further pass is needed.
+
+    """
+  with_example_book(() => {
+    write_file("chapters.csv", misspelled_ceiling)
+    expect run_command("{one_chapter} --brief")
+      == CommandResult { exit_code: 0, stdout: expected, stderr: no_ceiling_column("chapters.csv") }
+  })
+}
+
+test "that warning comes whenever those about copies would, and after them" with scenarios {
+  with_files(() => {
+    write_file("cy", "page,line\n1,5\n2,8\n")
+    write_file("\u{1b}[1m", misspelled_ceiling)
+    book = "bob cy --chapters ./\u{1b}[1m"
+    both = same_marks("cy", "bob") + no_ceiling_column("./\u{fffd}[1m")
+    expect run_command("{book} --ceiling 9").stderr == both
+    expect run_command("{book} --ceiling 9 --queries") == sheet_of("")
+    expect run_command("{book} --ceiling 1")
+      == refusal("A: the ceiling is 1, but the readers have already found 2")
+
+    process = start_command("{book} --ceiling 9")
+    process.close_output()
+    expect process.wait_for_exit(1m) == 3
+    expect process.stderr().ends_with(both)
+  })
+}
