@@ -1004,3 +1004,46 @@ test "that warning comes whenever those about copies would, and after them" with
     expect process.stderr().ends_with(both)
   })
 }
+
+// A column that a list of chapters may have, beside the three that it needs.
+table Extra     | heading: Str       | value: Str | is_unread: Bool {
+  ceiling       | " Ceiling\u{a0}"   | "4"        | false
+  empty_ceiling | "ceiling"          | ""         | false
+  misspelled    | "celing"           | "4"        | true
+  note          | "\"set by, when\"" | ""         | true
+  unnamed       | ""                 | ""         | false
+  blank         | "\u{a0} \u{200b}"  | "4"        | false
+}
+
+type Extras = List<Extra> where it.size <= 3
+
+test "no named column is passed over in silence for lack of a ceiling column" (
+  extras: Extras,
+  seed: u64,
+  is_brief: Bool,
+) with scenarios {
+  var columns: List<(Str, Str)> = [("Chapter", "A"), ("first page", "1"), ("last_page", "9")]
+  for extra in extras { columns.push((extra.heading, extra.value)) }
+  var rng = random.new(seed)
+  rng.shuffle(edit columns)
+  between = [",", ";", "\t", "|"][rng.below(4)]
+  rows = [columns.map(column => column.0), columns.map(column => column.1)]
+  ceilings = extras.count(extra => extra is :ceiling | :empty_ceiling)
+  arguments = "ann bob --chapters contents --ceiling 9 --confidence 50%"
+    + if is_brief { " --brief" } else { "" }
+  with_files(() => {
+    write_file("contents", rows.map(row => row.join(between)).join("\n"))
+    result = run_command(arguments)
+    if ceilings > 1 {
+      expect result == refusal("contents: line 1 of the file: two columns have the same name")
+      return
+    }
+
+    // Apart from the warning, it's the same as if the file had just the columns that are read.
+    own = if extras.has(:ceiling) { "4" } else { "" }
+    write_file("contents", "chapter,first_page,last_page,ceiling\nA,1,9,{own}\n")
+    is_doubtful = ceilings == 0 and extras.any(extra => extra.is_unread)
+    stderr = if is_doubtful { no_ceiling_column("contents") } else { "" }
+    expect result.exit_code <= 1 and result == CommandResult { ..run_command(arguments), stderr }
+  })
+}
