@@ -25,6 +25,7 @@
 11. The brief report has a row for every chapter, in the full report's order.
 12. A column is read the same with no-break spaces (U+00A0) for its name's spaces, and with or without
     zero-width spaces (U+200B).
+13. A warning changes no report and no exit code.
 
 ## Other rules
 - A total's weight is its share of the ways: those that give this overlap, out of all the ways that
@@ -59,13 +60,15 @@
 - Readers with the same marks are weighed as two. But after a report, even one that's cut short, each
   reader who marked just the same places in the whole book as an earlier one gets a warning, which
   names the first such reader. Marks on planted errors count. Readers with no marks get no warning.
+- A column with an empty heading has no name, so it never causes the warning of no `ceiling` column.
 - A planted error that nobody caught is listed, but isn't among the errors that remain.
 - An option with a value can't be given twice, so all the planted errors have to be in one file.
 - A name straight after the planted file's is refused before any file is read, also after
   `--planted=FILE`. Readers aren't side by side if an option or `--` stands between them.
 - `--confidence` needs its percent sign, so that 0.95 is never taken for 0.95%.
 - "Expected left" is the average number remaining, to the nearest tenth, and has no say in a verdict.
-- A line break, a control character or a direction mark in a title or a reader's name is shown as �.
+- A line break, a control character or a direction mark is shown as � in a title or a reader's name,
+  and in the name of the chapters' file in its warning.
 - After a mistake in the input, no report is printed, even for the chapters that it doesn't touch.
 - A row with no ruling is ignored even if its page or line is no number, and isn't a second ruling.
   Only a move reads `to_page` and `to_line`. A move to its own place is refused.

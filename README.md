@@ -55,6 +55,12 @@ truly agree, so they're still weighed as two, and the report and the exit code d
 
     typos: warning: copy.csv has the same marks as ann.csv
 
+A misspelled `ceiling` column is ignored like any other. So if the chapters' file has no `ceiling`
+column, but has a column with a name that isn't read, there's this warning, after any about copies.
+It doesn't change the report or the exit code either. An empty `ceiling` column silences it.
+
+    typos: warning: chapters.csv has no ceiling column, so --ceiling is used for every chapter
+
 ## A brief report
 For a report that fits in an email, add `--brief`. The first command above then prints just this:
 
@@ -254,7 +260,8 @@ Only tested:
 - The rest of the report's text: headings, titles, bars and spacing, the lines above each table
   (including your standard and the count of rulings), and the list after "Read again".
 - Writing the sheet as CSV, including `marked_by`, and reading it back.
-- That each possible copy gets its warning, with the right names.
+- That each possible copy gets its warning, with the right names, and when there's a warning of no
+  `ceiling` column.
 - That fractions are in their lowest terms, the wording of refusals and the row that they name, and
   which of 2 and 3 a failure exits with.
 

@@ -100,7 +100,9 @@ fn find_separator(text: Str, needed: [Str], optional: [Str]) -> csv.Separator {
 
   // A heading such as "see also: book, page, line" gives the columns too, so the rows decide.
   readings = candidates.filter_map(separator => reading(text, separator, needed, optional))
-  chosen = readings.first() else return first
+
+  // If tabs and something else both fit, the tabs are only lining up the cells.
+  chosen = readings.min_by(one => one.separator == '\t') else return first
   if readings.any(other => other.cells != chosen.cells) {
     fail Mistake {
       message: "the separator is unclear, so rename the column whose heading lists other columns",
@@ -209,21 +211,31 @@ fn place(row: Row) -> Place {
   Place { page: number(row, "page"), line: number(row, "line") }
 }
 
+const chapter_columns: [Str; 3] = ["chapter", "first_page", "last_page"]
+
+pub data ChapterList { contents: Contents, may_misspell_ceiling: Bool }
+
 // Reads the list of chapters. One with no ceiling of its own gets `usual_ceiling`.
-pub fn contents(text: Str, usual_ceiling: Ceiling?) -> Contents {
+pub fn chapter_list(text: Str, usual_ceiling: Ceiling?) -> ChapterList {
   // Each chapter is added just as its row gave it.
   claim before chapter(_, usual) { usual == usual_ceiling }
   claim before Contents.add(_, added) { last chapter returned read and read == added }
 
-  var all = Contents.new()
-  each_row(text, ["chapter", "first_page", "last_page"], ["ceiling"], row => {
+  var all = Contents.new(), may_misspell_ceiling = false
+  each_row(text, chapter_columns, ["ceiling"], row => {
+    may_misspell_ceiling = has_other_name_but_no_ceiling(row.names)
     all.add(chapter(row, usual_ceiling)) catch chapters.SharedPage(e) {
       fail Mistake { message: "page {e.page} is already in the chapter \"{e.earlier_title}\"" }
     }
   })
 
   if all.chapters.is_empty() { fail Mistake { message: "there are no chapters" } }
-  all
+  ChapterList { contents: all, may_misspell_ceiling }
+}
+
+// Spellings aren't guessed at, so any name that isn't read could have been meant as "ceiling".
+fn has_other_name_but_no_ceiling(names: [Text]) -> Bool {
+  not names.has("ceiling") and names.any(name => name != "" and not chapter_columns.has(name))
 }
 
 fn chapter(row: Row, usual_ceiling: Ceiling?) -> Chapter {

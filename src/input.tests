@@ -32,7 +32,7 @@ test "a file that gives different cells by two separators is refused, since eith
   }
 
   expect places("page;line;see also: book, page, line\n3;7;Psalms, 12, 4\n") fails unclear
-  expect contents(
+  expect chapter_list(
     "chapter|first_page|last_page|old, chapter, first page, last page\n"
       + "One|1|9|yes, Two, 10, 19\n",
     30,
@@ -163,8 +163,9 @@ test "if each line is a whole row, every chapter counts or the file is refused" 
   rows: TypedRows,
 ) {
   text = typed_file("chapter,first_page,last_page", rows, between, page => "Title,{page},{page}")
-  read = contents(text, 30) catch _ { return }
-  expect read.chapters.map(chapter => chapter.first_page) == List.filled_by(rows.size, page => page)
+  read = chapter_list(text, 30) catch _ { return }
+  expect read.contents.chapters.map(chapter => chapter.first_page)
+    == List.filled_by(rows.size, page => page)
 }
 
 test "the heading and empty rows can't join rows either" {
@@ -220,7 +221,7 @@ fn quoted(value: Str) -> Text { "\"{value.replace("\"", "\"\"")}\"" }
 test "a column that's used can't be named twice, since either might be meant" {
   twice = Mistake { message: "line 1 of the file: two columns have the same name" }
   expect places("page,line,Page\n1,2,3\n") fails twice
-  expect contents("chapter,first_page,last_page,ceiling,Ceiling\nOne,1,9,5,6\n", 30) fails twice
+  expect chapter_list("chapter,first_page,last_page,ceiling,Ceiling\nOne,1,9,5,6\n", 30) fails twice
 }
 
 test "a row with a cell too many or too few is refused, since its cells may have shifted" {
@@ -270,17 +271,18 @@ test "damaged marks are read or refused, without a panic" (position: u8, new_byt
 
 test "a chapter's own ceiling comes before the usual one" {
   text = "Chapter,First page,Last page,Ceiling\n\"One, at sea\",1,9,\nTwo,10,10,0\n"
-  expect contents(text, 30).chapters == [
+  expect chapter_list(text, 30).contents.chapters == [
     Chapter { title: "One, at sea", first_page: 1, last_page: 9, ceiling: 30 },
     Chapter { title: "Two", first_page: 10, last_page: 10, ceiling: 0 },
   ]
-  expect contents("chapter,first_page,last_page\nOne,1,9\n", 30).chapters[0].ceiling == 30
+  expect chapter_list("chapter,first_page,last_page\nOne,1,9\n", 30).contents.chapters[0].ceiling
+    == 30
 }
 
 test "a chapter's ceiling may be as high as 100,000" {
   text =
     "chapter,first_page,last_page,ceiling\nOne,1,9,{each("100000", "000000000000000000100000")}"
-  expect contents(text, none).chapters[0].ceiling == 100_000
+  expect chapter_list(text, none).contents.chapters[0].ceiling == 100_000
 }
 
 test "mistakes in the list of chapters are refused" {
@@ -292,7 +294,7 @@ test "mistakes in the list of chapters are refused" {
     ("One,1,9,lots", "row 2: ceiling has to be a whole number, not \"lots\""),
     ("One,1,9,5\nTwo,9,12,5", "row 3: page 9 is already in the chapter \"One\""),
   )
-  expect contents("chapter,first_page,last_page,ceiling\n{rows}", none) fails Mistake {
+  expect chapter_list("chapter,first_page,last_page,ceiling\n{rows}", none) fails Mistake {
     message: Text(message),
   }
 }
@@ -311,7 +313,10 @@ test "a file with a ruling column isn't taken for marks, even if it has no rows"
 test "other files may speak of a ruling" {
   text = each("page,line,my ruling\n3,7,ruling\n", "page;line;see: ruling, page, line\n3;7;none\n")
   expect places(text).keys() == [Place { page: 3, line: 7 }]
-  expect contents("chapter,first_page,last_page,ruling\nOne,1,9,stet\n", 30).chapters.size == 1
+  expect chapter_list(
+    "chapter,first_page,last_page,ruling\nOne,1,9,stet\n",
+    30,
+  ).contents.chapters.size == 1
 }
 
 // One reader marked line 7 of the first four pages, and the last of those errors was planted.
@@ -392,7 +397,12 @@ test "a file is read or refused alike, whether its heading was typed or pasted" 
 fn all_readings(text: Str) -> List<Text> {
   [
     "{places(text).keys()}" catch e { e.message },
-    "{contents(text, 30).chapters}" catch e { e.message },
+    "{chapter_list(text, 30).contents.chapters}" catch e { e.message },
     "{read_rulings(text).filter_map(ruling => ruling)}" catch e { e.message },
   ]
+}
+
+test "bars that are lined up by tabs aren't taken for columns that may be the ceiling" {
+  text = "chapter,first_page,last_page\nOne,1,9\n".replace(",", "\t{each(",", ";", "|")}\t")
+  expect not chapter_list(text, 30).may_misspell_ceiling
 }

@@ -3,7 +3,7 @@ import cli
 import io
 import system
 import ./chapters { Ceiling, Contents }
-import ./input
+import ./input { ChapterList }
 import ./marks { Marks, Place }
 import ./queries
 import ./report
@@ -142,14 +142,18 @@ fn read_rulings(options: Options, marks: Marks) -> Rulings {
   }
 }
 
-fn read_contents(options: Options) -> Contents {
+fn read_contents(options: Options) -> ChapterList {
   claim if options.chapters is none {
-    if options.ceiling is some(ceiling) { succeeds and result.is_undivided(ceiling) } else { fails }
+    if options.ceiling is some(ceiling) {
+      succeeds and result.contents.is_undivided(ceiling)
+    } else {
+      fails
+    }
   }
 
   claim if options.chapters is not none and succeeds {
-    any input.contents(_, usual_ceiling) returned contents {
-      usual_ceiling == options.ceiling and contents == result
+    any input.chapter_list(_, usual_ceiling) returned read {
+      usual_ceiling == options.ceiling and read == result
     }
   }
 
@@ -158,11 +162,11 @@ fn read_contents(options: Options) -> Contents {
       message: "--ceiling is needed, or --chapters with a ceiling for each",
     }
 
-    return Contents.undivided(ceiling)
+    return ChapterList { contents: Contents.undivided(ceiling), may_misspell_ceiling: false }
   }
 
   text = read_text(file)
-  input.contents(text, options.ceiling) catch e {
+  input.chapter_list(text, options.ceiling) catch e {
     fail input.Mistake { message: "{file.text()}: {e.message}" }
   }
 }
@@ -189,13 +193,17 @@ fn list_queries(options: Options) -> Outcome {
 }
 
 fn judge_book(options: Options) -> Outcome {
-  contents = read_contents(options)
+  ChapterList { contents, may_misspell_ceiling } = read_contents(options)
   given = read_marks(options)
   decided = read_rulings(options, given)
   names = options.names()
 
   // Rulings can make honest readers alike, so copies are looked for in the files as given.
-  warnings = report.warnings(names, given)
+  var warnings = report.warnings(names, given)
+  if may_misspell_ceiling and options.chapters is some(file) {
+    warnings.push(report.ceiling_warning(file.text()))
+  }
+
   listed = if options.rulings is none { none } else { queries.list(given, decided) }
   marks = decided.apply(given)
   required = Standard { allowed: options.allow, confidence: options.confidence }
@@ -246,7 +254,9 @@ fn main() -> u8 {
         and any Rulings.apply(decided, read) returned ruled {
           were_read(options, read, decided) and identical(ruled, marks)
         }
-        and any read_contents(given) returned read { given == options and read == contents }
+        and any read_contents(given) returned read {
+          given == options and read.contents == contents
+        }
     }
   }
 

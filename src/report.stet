@@ -80,6 +80,11 @@ pub fn warnings(names: [Text], marks: Marks) -> List<Text> {
   all
 }
 
+pub fn ceiling_warning(chapters_file: Str) -> Text {
+  name = printf.replace_control_chars(chapters_file)
+  "{name} has no ceiling column, so --ceiling is used for every chapter"
+}
+
 // The queries as CSV, for the editor to fill in. `given` has the marks as they are in the files.
 pub fn sheet(names: [Text], given: Marks, queries: [Query]) -> Text {
   shown = names.map(name => printf.replace_control_chars(name))
