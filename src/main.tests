@@ -730,6 +730,8 @@ const bobs_harbor = "page,line\n1,11\n2,3\n2,15\n2,21\n3,16\n5,28\n7,11\n7,14\n8
 
 test "a brief report gives its chances in whole percents" with scenarios {
   expected = """
+    Planted and missed: page 23 line 28
+
     Standard: a chance of at least 90% that at most 1 error remains.
 
     Chapter       Found  Expected left  Chance  Verdict
@@ -740,15 +742,12 @@ test "a brief report gives its chances in whole percents" with scenarios {
     Read again: The Storm (pages 15-30)
 
     """
-  with_files(() => {
-    write_file("ann", anns_harbor + "15,27\n16,29\n18,13\n20,17\n22,4\n23,11\n23,23\n24,9\n")
-    write_file("bob", bobs_harbor + "15,27\n18,13\n20,17\n21,28\n23,11\n23,13\n24,9\n26,17\n")
-    write_file("plants", "page,line\n2,15\n7,11\n20,17\n23,28\n")
+  with_example_book(() => {
     write_file(
       "contents",
       "chapter,first_page,last_page,ceiling\nThe Harbor,1,14,30\nThe Storm,15,30,20\n",
     )
-    book = "ann bob --planted plants --chapters contents"
+    book = "ann.csv bob.csv --planted planted.csv --chapters contents"
     expect run_command("{book} --allow 1 --confidence 90% --brief")
       == CommandResult { exit_code: 1, stdout: expected }
   })
@@ -1045,5 +1044,53 @@ test "no named column is passed over in silence for lack of a ceiling column" (
     is_doubtful = ceilings == 0 and extras.any(extra => extra.is_unread)
     stderr = if is_doubtful { no_ceiling_column("contents") } else { "" }
     expect result.exit_code <= 1 and result == CommandResult { ..run_command(arguments), stderr }
+  })
+}
+
+test "a brief report lists a planted error that's still in the book" with scenarios {
+  expected = """
+    Planted and missed: page 23 line 28
+
+    Standard: a chance of at least 90% that at most 4 errors remain.
+
+    Chapter     Found  Expected left  Chance  Verdict
+    Whole book     20            1.7     92%  passes
+
+    No further pass is needed.
+
+    """
+  with_example_book(() => {
+    book = "ann.csv bob.csv --planted planted.csv --ceiling 50"
+    expect run_command("{book} --allow 4 --confidence 90% --brief")
+      == CommandResult { exit_code: 0, stdout: expected }
+  })
+}
+
+test "missed plants are listed after the rulings, in the order of the book" with scenarios {
+  expected = """
+    Rulings: 1 stet, 1 move, 0 keep, 5 undecided
+
+    Planted and missed: page 9 line 30, page 10 line 3, page 10 line 12, page 29 line 2
+
+    Standard: a chance of at least 90% that at most 1 error remains.
+
+    Chapter       Found  Expected left  Chance  Verdict
+    The Storm         8            3.1     34%  read again
+    The Harbor       10            1.6     60%  read again
+    All chapters     18            4.6
+
+    Read again: The Storm (pages 15-30); The Harbor (pages 1-14)
+
+    """
+  with_example_book(() => {
+    write_file("plants", "page,line\n2,15\n7,11\n20,17\n23,28\n29,2\n10,12\n10,3\n9,30\n")
+    write_file(
+      "contents",
+      "chapter,first\u{a0}page,last_page,ceiling\nThe Storm,15,30,20\nThe Harbor,1,14,30\n",
+    )
+    write_rulings("23,23,move,23,28\n16,29,stet,,\n")
+    book = "ann.csv bob.csv --planted plants --chapters contents --rulings sheet"
+    expect run_command("{book} --allow 1 --confidence 90% --brief")
+      == CommandResult { exit_code: 1, stdout: expected }
   })
 }
