@@ -51,6 +51,14 @@ def title_and_pages(chapter):
     return f"{chapter.title} (pages {chapter.first_page}-{chapter.last_page})"
 
 
+def missed_in(chapters):
+    return sorted(place for c in chapters for place in c.planted.difference(*c.readers))
+
+
+def listed(places):
+    return ", ".join(f"page {page} line {line}" for page, line in places)
+
+
 def findings(chapter, names):
     found = found_in(chapter)
     overlap = [place for place in found if sum(place in reader for reader in chapter.readers) > 1]
@@ -61,10 +69,9 @@ def findings(chapter, names):
         f" {len(overlap)} by more than one reader"
     )
     if chapter.planted:
-        missed = sorted(chapter.planted.difference(*chapter.readers))
-        places = ", ".join(f"page {page} line {line}" for page, line in missed)
+        missed = missed_in([chapter])
         counts = f"Planted: {len(chapter.planted)}, {len(chapter.planted) - len(missed)} caught"
-        yield f"{counts} (missed: {places})" if missed else counts
+        yield f"{counts} (missed: {listed(missed)})" if missed else counts
 
 
 def table(chances, lists_all, show):
@@ -104,6 +111,8 @@ def report(chapters, names, allowed, confidence, flags):
             + ("passes" if passes else "read again")
         )
 
+    if is_brief and (missed := missed_in(chapters)):
+        lines.append(f"Planted and missed: {listed(missed)}")
     goals = {0: "no errors remain", 1: "at most 1 error remains"}
     goal = goals.get(allowed, f"at most {allowed} errors remain")
     lines.append(f"Standard: a chance of at least {confidence}% that {goal}.")

@@ -99,6 +99,17 @@ def run_ruled(book, rulings):
     return [run(book, "--rulings", "rulings.csv", *options) for options in (["--queries"], REPORT)]
 
 
+def check_missed_plants(seed, book, rows, full_report):
+    """The brief report lists those that nobody has after the rulings, as the full one does."""
+    missed = sorted(book.planted.difference(*corrected(book, rows).readers.values()))
+    places = ", ".join(f"page {page} line {line}" for page, line in missed)
+    assert ", ".join(re.findall(r"\(missed: (.*)\)", full_report)) == places, seed
+    brief = run(book, "--rulings", "rulings.csv", *REPORT, "--brief")[1]
+    added = f"Planted and missed: {places}\n\n" if missed else ""
+    ending = full_report[full_report.index("Rulings:") :]
+    assert brief == ending.replace("Standard:", added + "Standard:"), seed
+
+
 def check_book(seed):
     """Returns whether the rulings were accepted."""
     rng = random.Random(seed)
@@ -137,6 +148,7 @@ def check_book(seed):
         (code, report.replace("Standard:", line + "Standard:"), warnings),
     ]
     assert results == [expected, expected], seed
+    check_missed_plants(seed, book, rows, results[0][1][1])
 
     # The sheet that was printed goes back unedited.
     assert run_ruled(book, results[0][0][1]) == expected, seed
