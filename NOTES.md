@@ -26,6 +26,7 @@
 12. A column is read the same with no-break spaces (U+00A0) for its name's spaces, and with or without
     zero-width spaces (U+200B).
 13. A warning changes no report and no exit code.
+14. The brief report lists just the planted errors that the full report lists as missed.
 
 ## Other rules
 - A total's weight is its share of the ways: those that give this overlap, out of all the ways that

@@ -34,7 +34,7 @@ To weigh the whole book as one, leave out the chapters:
 | `--allow N`, `--confidence P%` | Your standard: a chance of at least P% that at most N errors remain in a chapter. The defaults are 0 and 95%. |
 | `--all` | Gives every number its own row. Otherwise those at either end of a table share a row while their chances add up to less than 0.01%. |
 | `--fractions` | Shows chances as exact fractions. Otherwise they're percentages, rounded down. |
-| `--brief` | Prints only the end of the report, with its chances in whole percents, rounded down. |
+| `--brief` | Prints only the missed planted errors and the end of the report, with its chances in whole percents, rounded down. |
 
 In the column names of every file, a no-break space counts as an ordinary space, and a zero-width
 space is ignored, so a heading may be pasted in.
@@ -64,6 +64,8 @@ It doesn't change the report or the exit code either. An empty `ceiling` column 
 ## A brief report
 For a report that fits in an email, add `--brief`. The first command above then prints just this:
 
+    Planted and missed: page 23 line 28
+
     Standard: a chance of at least 90% that at most 1 error remains.
 
     Chapter       Found  Expected left  Chance  Verdict
@@ -72,6 +74,9 @@ For a report that fits in an email, add `--brief`. The first command above then 
     All chapters     20            4.2
 
     Read again: The Storm (pages 15-30)
+
+The first line lists every planted error that nobody caught, after any rulings, by page and then
+line, so that none goes to print. If there's none, that line and the empty one are left out.
 
 A printed chance is never higher than the exact one, so 99.6% reads `99%`, and only a certainty reads
 `100%`. A chance below 1% reads `<1%`. Verdicts still go by the exact chance, so a chapter that reads
@@ -258,7 +263,7 @@ Only tested:
   chapter, and the last line is given every chapter. That `--all`, `--fractions` and `--brief` take
   effect, including the choice of whole percents.
 - The rest of the report's text: headings, titles, bars and spacing, the lines above each table
-  (including your standard and the count of rulings), and the list after "Read again".
+  (including your standard, the count of rulings and the missed planted errors), and the list after "Read again".
 - Writing the sheet as CSV, including `marked_by`, and reading it back.
 - That each possible copy gets its warning, with the right names, and when there's a warning of no
   `ceiling` column.

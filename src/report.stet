@@ -51,8 +51,9 @@ pub fn write(
   claim any summary(listed, used) returned _ { identical(listed, reviews) and used == style }
 
   progress = if queries is some(listed) { rulings_line(listed) + "\n\n" } else { "" }
+  missed = if style.is_brief { missed_line(review.missed_plants(reviews)) } else { "" }
   ending = [
-    "{progress}Standard: a chance of at least {standard.confidence} that {goal(standard)}.\n",
+    "{progress}{missed}Standard: a chance of at least {standard.confidence} that {goal(standard)}.\n",
     summary(reviews, style),
     recommendation(reviews),
   ].join("\n")
@@ -68,6 +69,13 @@ fn rulings_line(queries: [Query]) -> Text {
   undecided = queries.count(query => query.status is :undecided(_)).with_commas()
   "Rulings: {dropped} stet, {moved} move, {kept} keep, {undecided} undecided"
 }
+
+// A brief report has no details of each chapter, where these would be listed.
+fn missed_line(missed: [Place]) -> Text {
+  if missed.is_empty() { "" } else { "Planted and missed: {list_places(missed)}\n\n" }
+}
+
+fn list_places(places: [Place]) -> Text { places.map(place => "{place}").join(", ") }
 
 // A copy of one reader's file looks like a second reader who agrees on everything.
 pub fn warnings(names: [Text], marks: Marks) -> List<Text> {
@@ -242,10 +250,7 @@ fn planted_errors(marks: Marks) -> Text {
   missed = marks.missed_plants()
   caught = marks.planted.size - missed.size
   var text = "Planted: {marks.planted.size.with_commas()}, {caught.with_commas()} caught"
-  if not missed.is_empty() {
-    text.add(" (missed: {missed.map(place => "{place}").join(", ")})")
-  }
-
+  if not missed.is_empty() { text.add(" (missed: {list_places(missed)})") }
   text + "\n"
 }
 

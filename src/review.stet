@@ -89,3 +89,9 @@ pub fn to_read_again(reviews: [Review]) -> List<Chapter> {
 
   reviews.filter(review => not review.verdict.passes).map(review => review.chapter)
 }
+
+// The planted errors that nobody marked, in the order of the book, whatever the chapters' order.
+pub fn missed_plants(reviews: [Review]) -> List<Place> {
+  missed = reviews.flat_map(review => review.marks.missed_plants())
+  missed.sorted_by(place => (place.page, place.line))
+}
