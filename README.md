@@ -226,8 +226,9 @@ Proved, for whatever was read:
   gave exactly the same ones. They're matched with the first such reader.
 - **The exit code.** Once the command line is accepted, it's 0 just when the whole report was
   written and every chapter passes, and 1 just when it was written and some chapter doesn't. It's
-  something else only if reading or writing failed, or the rulings or the book were refused. With
-  `--queries` it's 0 just when the whole sheet was written, and is never 1.
+  something else only if reading or writing failed, or the rulings, the book or a name after the
+  planted file's were refused. With `--queries` it's 0 just when the whole sheet was written, and is
+  never 1.
 
 Proved of the pieces of reading:
 - **Your options.** The standard that decides has your `--allow`, and exactly the percentage that
@@ -246,6 +247,9 @@ Proved of the pieces of the report:
 - **The rows of the summary.** Brief or not, there's one for each chapter, in order, and it says
   "passes" just if that chapter does. A row is made with the number found, the chance, and the
   expected number to the nearest tenth.
+- **Missed planted errors.** The list behind the brief report's line has just the planted errors that
+  no reader has after the rulings, by page and then line. They're the ones in the lists behind the
+  full report's chapters.
 - **The last line** says that no further pass is needed just if all the chapters that it's given pass.
 
 The proofs are about runs that finish. They don't rule out a panic, or running out of time or memory.

@@ -50,6 +50,13 @@ pub fn write(
   // However brief the report is, its table of chapters is made from all the reviews.
   claim any summary(listed, used) returned _ { identical(listed, reviews) and used == style }
 
+  // A brief report's line of missed plants is made from all of them too.
+  claim if style.is_brief {
+    any review.missed_plants(listed) returned missed {
+      identical(listed, reviews) and any missed_line(shown) returned _ { shown == missed }
+    }
+  }
+
   progress = if queries is some(listed) { rulings_line(listed) + "\n\n" } else { "" }
   missed = if style.is_brief { missed_line(review.missed_plants(reviews)) } else { "" }
   ending = [
