@@ -1,12 +1,5 @@
 # Notes
 
-## Open questions about the spec
-- Should `--brief` ever round a chance up? Its ticket asks for the nearest whole percent, but rule 6
-  says that a printed chance is never higher than the exact one, and the ticket doesn't lift it. To
-  the nearest, 99.6% would read `100%`, and 94.6% would read `95%` beside "read again" under a
-  standard of 95%. So rule 6 is kept, and they read `99%` and `94%`. The ticket's own examples come
-  out the same either way. Rounding up would need an exception to rule 6.
-
 ## Rules that must always hold
 1. An error counts once, however many readers marked it, and no marked error goes uncounted. No mark
    is dropped or moved except by my ruling.
@@ -18,7 +11,11 @@
    recommended for another reading.
 6. A printed chance is never higher than the exact one, so I'm never told 100% while there's doubt.
 7. If each line of my file is a whole row, then every one is counted or the file is refused, whatever
-   its notes say. Only a row of rulings whose ruling is empty is ignored.
+   its notes say. Only a row of rulings whose ruling is empty is ignored. The heading is taken as CSV
+   reads it, which limits this rule in two ways. A lone quotation mark in the heading that's closed in
+   an earlier column of a later line may swallow the rows, if no ordinary row follows. And if the
+   heading names the columns under two separators, the rule goes by the one under which the rows are
+   valid CSV.
 8. The order of my rulings never matters.
 9. Giving a sheet of queries back unedited changes no odds and no verdict.
 10. `--brief` changes no verdict and no exit code.
@@ -64,8 +61,8 @@
 - A column with an empty heading has no name, so it never causes the warning of no `ceiling` column.
 - A planted error that nobody caught is listed, but isn't among the errors that remain.
 - An option with a value can't be given twice, so all the planted errors have to be in one file.
-- A name straight after the planted file's is refused before any file is read, also after
-  `--planted=FILE`. Readers aren't side by side if an option or `--` stands between them.
+- The check for a name straight after the planted file's comes before any file is read, and covers
+  `--planted=FILE` too. Readers aren't side by side if an option or `--` stands between them.
 - `--confidence` needs its percent sign, so that 0.95 is never taken for 0.95%.
 - "Expected left" is the average number remaining, to the nearest tenth, and has no say in a verdict.
 - A line break, a control character or a direction mark is shown as � in a title or a reader's name,

@@ -55,6 +55,10 @@ truly agree, so they're still weighed as two, and the report and the exit code d
 
     typos: warning: copy.csv has the same marks as ann.csv
 
+Only exact copies get that warning. **An earlier save of a reader's file, a merged list of everyone's
+marks, or a reader's marks given as planted can pass an unfit book** with no warning, so check what
+`*.csv` picks up.
+
 A misspelled `ceiling` column is ignored like any other. So if the chapters' file has no `ceiling`
 column, but has a column with a name that isn't read, there's this warning, after any about copies.
 It doesn't change the report or the exit code either. An empty `ceiling` column silences it.
@@ -146,6 +150,8 @@ The report now ends:
 **4. When another reader joins,** ask for a new sheet with the old one. Your rulings are repeated,
 and the undecided rows and their suggestions go by the marks as ruled. Columns of your own aren't
 carried over. Save it under a new name, since `>` empties a file before `typos` can read it.
+A `stet` also drops a later reader's mark at its place, and the report doesn't say so. The new sheet
+names that reader under `marked_by`.
 
     tmp/typos example/ann.csv example/bob.csv cy.csv --planted example/planted.csv \
       --rulings example/rulings.csv --queries > sheet2.csv
@@ -194,9 +200,11 @@ With little overlap the odds lean on the ceiling, so set it generously. With one
 planted, or with no marks at all, they come from the ceiling alone.
 
 The time grows with the square of the ceiling. For two readers, a chapter took 0.02 seconds with a
-ceiling of 10,000, and 3 seconds with 100,000, which is the limit.
+ceiling of 10,000, and 3 seconds with 100,000, which is the limit. More readers take much longer at
+100,000: a chapter took about 15 seconds with three, and 90 with ten.
 Without overlap, a table has a row for nearly every number, and each row takes about 200 bytes of
-memory, or far more with `--fractions`.
+memory. With `--fractions` it takes far more, and the report can run to gigabytes: five marks under a
+ceiling of 30,000 printed 1.6 GB, in 2 minutes.
 
 ## What's proved and what's tested
 The proofs cover the work from the marks, chapters and rulings that were read to the verdicts and the
@@ -248,8 +256,8 @@ Proved of the pieces of the report:
   "passes" just if that chapter does. A row is made with the number found, the chance, and the
   expected number to the nearest tenth.
 - **Missed planted errors.** The list behind the brief report's line has just the planted errors that
-  no reader has after the rulings, by page and then line. They're the ones in the lists behind the
-  full report's chapters.
+  no reader has after the rulings, by page and then line. That it's printed, and matches the full
+  report, is only tested.
 - **The last line** says that no further pass is needed just if all the chapters that it's given pass.
 
 The proofs are about runs that finish. They don't rule out a panic, or running out of time or memory.
@@ -267,10 +275,11 @@ Only tested:
   chapter, and the last line is given every chapter. That `--all`, `--fractions` and `--brief` take
   effect, including the choice of whole percents.
 - The rest of the report's text: headings, titles, bars and spacing, the lines above each table
-  (including your standard, the count of rulings and the missed planted errors), and the list after "Read again".
+  (including your standard, the count of rulings and the missed planted errors), and the list after
+  "Read again".
 - Writing the sheet as CSV, including `marked_by`, and reading it back.
-- That each possible copy gets its warning, with the right names, and when there's a warning of no
-  `ceiling` column.
+- That each possible copy gets its warning, with the right names, and that the warning of no
+  `ceiling` column comes just when it should.
 - That fractions are in their lowest terms, the wording of refusals and the row that they name, and
   which of 2 and 3 a failure exits with.
 

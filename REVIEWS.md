@@ -1,4 +1,5 @@
 # Reviews
+The owner has settled all eleven questions below. README.md and NOTES.md say what holds today.
 
 ## 2027-01-07, at 56cfa80
 **No bug found.** Five things are for the owner to decide, below.

@@ -36,11 +36,9 @@ def percent(chance):
 
 
 def whole_percent(chance):
-    """The nearest whole percent, unless that's above the chance (rule 6 in NOTES.md)."""
     if chance < Fraction(1, 100):
         return "<1%"
-    nearest = round(chance * 100)
-    return f"{nearest if nearest <= chance * 100 else nearest - 1}%"
+    return f"{floor(chance * 100)}%"
 
 
 def tenths(number):
