@@ -23,6 +23,16 @@ grep -q '^No further pass is needed' out
 test "$(wc -l < out)" -eq 206
 test "$(grep -c '^Chapter [0-9]*  *1,000  *0.0  *99%  passes$' out)" -eq 200
 
+# Nobody catches any of 200,000 planted errors, which are given from the last to the first.
+awk 'BEGIN {
+  print "page,line"
+  for (n = 199999; n >= 0; n--) print int(n / 40) + 1 "," n % 40 + 41
+}' > planted.csv
+"$PROGRAM" reader0.csv reader1.csv --planted planted.csv --chapters chapters.csv --ceiling 1200 \
+  --brief > out || test $? -eq 1
+grep -q '^Planted and missed: page 1 line 41, page 1 line 42, .*, page 5000 line 80$' out
+test "$(head -n 1 out | tr , '\n' | wc -l)" -eq 200000
+
 # The highest ceiling leaves the odds of readers who agree all but unchanged.
 head -n 101 reader0.csv > ann.csv
 cp ann.csv bob.csv
