@@ -79,18 +79,26 @@ fn refuse_repeats(files: [cli.File]) {
 // The shell turns `--planted plant?.csv` into several names, and all but the first would be
 // readers. Options doesn't keep where each name stood, so this goes by the words as typed.
 fn refuse_second_planted_file(options: Options) {
-  if options.planted is none { return }
-  words = Env.args().map(word => "{word}")
-  at = words.find_where(word => word == "--planted" or word.starts_with("--planted="))
-    else panic("the planted file came from that option")
-  rest = words[at + if words[at] == "--planted" { 2 } else { 1 }..]
-  names = rest[..rest.find_where(word => word.starts_with("-")) else rest.size]
+  names = names_after_planted_file(Env.args().map(word => "{word}"))
   if 0 < names.size < options.readers.size {
     fail input.Mistake {
       message: "{names[0]} comes straight after the planted file, but planted errors have to be in "
         + "one file. If it's a reader's, name all the readers side by side",
     }
   }
+}
+
+// The names that follow the planted file's, up to the next option or `--`.
+fn names_after_planted_file(words: [Text]) -> [Text] {
+  for at, word in words {
+    if word == "--" { break }
+    if word.starts_with("--planted=") or (at > 0 and words[at - 1] == "--planted") {
+      rest = words[at + 1..]
+      return rest[..rest.find_where(next => next.starts_with("-")) else rest.size]
+    }
+  }
+
+  []
 }
 
 spec fn was_read_from(file: cli.File, places: Set<Place>) -> Bool {

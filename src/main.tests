@@ -933,6 +933,14 @@ test "a name after the planted file's is a reader's only if all the readers stan
   })
 }
 
+test "after --, a reader's file may be called --planted" with scenarios {
+  with_files(() => {
+    write_file("--planted", "page,line\n1,5\n")
+    expect run_command("--ceiling 9 -- --planted ann bob").stdout
+      .contains("Marks: --planted 1, ann 3, bob 2\n")
+  })
+}
+
 const one_chapter = "ann.csv bob.csv --chapters chapters.csv --ceiling 24 --confidence 50%"
 
 test "a ceiling under a pasted heading is used" with scenarios {
