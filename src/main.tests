@@ -1,21 +1,9 @@
 // These tests run the real main on a simulated machine.
 import random
 import server/scenarios { CommandResult, run_command, start_command, write_file }
+import ./scenes/books { with_example_book, with_small_book }
 
-// Ann and Bob agree on two errors. Only Ann caught one of the planted ones.
-fn with_files(scene: fn()) {
-  scenarios.run(
-    main,
-    autostart: false,
-    files: [
-      ("ann", "page,line\n1,5\n2,8\n3,3\n"),
-      ("bob", "page,line\n2,8\n1,5\n"),
-      ("plants", "page,line\n3,3\n4,9\n"),
-      ("contents", "chapter,first_page,last_page,ceiling\nHarbor,1,2,4\nStorm,3,4,\n"),
-    ],
-    scene,
-  )
-}
+pub fn in_empty_folder(scene: fn()) { scenarios.run(main, autostart: false, scene) }
 
 fn refusal(message: Str) -> CommandResult {
   CommandResult { exit_code: 2, stderr: "typos: {message}\n" }
@@ -43,7 +31,7 @@ test "the report gives the chance of each number remaining" with scenarios {
     Read again: Whole book
 
     """
-  with_files(() => {
+  with_small_book(() => {
     expect run_command("ann bob --planted plants --ceiling 4")
       == CommandResult { exit_code: 1, stdout: expected }
   })
@@ -80,7 +68,7 @@ test "each chapter is weighed by itself, and only those that fail are read again
     Read again: Storm (pages 3-4)
 
     """
-  with_files(() => {
+  with_small_book(() => {
     arguments = "ann bob --planted plants --chapters contents --ceiling 1 --confidence"
     expect run_command("{arguments} 61%") == CommandResult { exit_code: 1, stdout: expected }
     expect run_command("{arguments} 67%").stdout
@@ -91,7 +79,7 @@ test "each chapter is weighed by itself, and only those that fail are read again
 }
 
 test "unlikely numbers share a row, unless all are asked for" with scenarios {
-  with_files(() => {
+  in_empty_folder(() => {
     marks = "page,line\n" + List.filled_by(20, line => "1,{line}\n").join("")
     write_file("cy", marks)
     write_file("dee", marks)
@@ -111,14 +99,14 @@ test "the chances can be shown as exact fractions" with scenarios {
             2   12/55         1  ########
 
     """
-  with_files(() => {
+  with_small_book(() => {
     printed = run_command("ann bob --planted plants --ceiling 4 --allow 1 --fractions").stdout
     expect printed.contains(table_text) and printed.contains("43/55  read again")
   })
 }
 
 test "a mark or a planted error outside every chapter is refused" with scenarios {
-  with_files(() => {
+  with_small_book(() => {
     write_file("cy", "page,line\n5,1\n")
     expect run_command("ann cy --chapters contents --ceiling 9")
       == refusal("cy: page 5 line 1 isn't in any chapter")
@@ -128,14 +116,14 @@ test "a mark or a planted error outside every chapter is refused" with scenarios
 }
 
 test "an undivided book has every page that a file can name" with scenarios {
-  with_files(() => {
+  in_empty_folder(() => {
     write_file("cy", "page,line\n0,0\n{1 << 56},1\n")
     expect run_command("cy --ceiling 9").stdout.contains("Found: 2 errors")
   })
 }
 
 test "a title can't send codes to the terminal" with scenarios {
-  with_files(() => {
+  with_small_book(() => {
     write_file("odd", "chapter,first_page,last_page\n\u{1b}[2J,1,9\n")
     result = run_command("ann bob --chapters odd --ceiling 9")
     expect result.exit_code == 1 and not result.stdout.contains("\u{1b}")
@@ -143,7 +131,7 @@ test "a title can't send codes to the terminal" with scenarios {
 }
 
 test "nor can a file's name, or a cell that's quoted in a refusal" with scenarios {
-  with_files(() => {
+  with_small_book(() => {
     write_file("\u{1b}[2J", "page,line\n")
     named = run_command("ann \u{1b}[2J --ceiling 9")
     expect named.exit_code == 1 and not named.stdout.contains("\u{1b}")
@@ -155,7 +143,7 @@ test "nor can a file's name, or a cell that's quoted in a refusal" with scenario
 }
 
 test "the exit code says whether the standard is met" with scenarios {
-  with_files(() => {
+  with_small_book(() => {
     arguments = "ann bob --planted plants --ceiling 4 --allow 1 --confidence"
     expect run_command("{arguments} 78.1818%").exit_code == 0
     expect run_command("{arguments} 78.1819%").exit_code == 1
@@ -163,14 +151,14 @@ test "the exit code says whether the standard is met" with scenarios {
 }
 
 test "a confidence needs its percent sign, so that 0.95 isn't taken for 0.95%" with scenarios {
-  with_files(() => {
+  with_small_book(() => {
     result = run_command("ann bob --ceiling 9 --confidence 0.95")
     expect result.exit_code == 2 and result.stderr.contains("such as 95%")
   })
 }
 
 test "a ceiling below the number found is refused" with scenarios {
-  with_files(() => {
+  with_small_book(() => {
     expect run_command("ann bob --ceiling 2")
       == refusal("Whole book: the ceiling is 2, but the readers have already found 3")
   })
@@ -178,23 +166,23 @@ test "a ceiling below the number found is refused" with scenarios {
 
 test "a ceiling above 100,000 is refused with the limit, even if it isn't needed" with scenarios {
   ceiling = each("100001", "6000000", "9000000000000000000", "99999999999999999999999")
-  with_files(() => {
+  with_small_book(() => {
     harbor = "chapter,first_page,last_page,ceiling\nThe Harbor,1,9,10\n"
-    write_file("contents", harbor)
-    expect run_command("ann bob --chapters contents --ceiling 100000").exit_code == 1
+    write_file("chapters", harbor)
+    expect run_command("ann bob --chapters chapters --ceiling 100000").exit_code == 1
 
     too_high = refusal("--ceiling must be 0 to 100000 (see --help)")
     expect run_command("ann bob --ceiling {ceiling}") == too_high
-    expect run_command("ann bob --chapters contents --ceiling {ceiling}") == too_high
+    expect run_command("ann bob --chapters chapters --ceiling {ceiling}") == too_high
 
-    write_file("contents", "{harbor}The Storm,10,19,{ceiling}\n")
-    expect run_command("ann bob --chapters contents")
-      == refusal("contents: row 3: ceiling must be 0 to 100000")
+    write_file("chapters", "{harbor}The Storm,10,19,{ceiling}\n")
+    expect run_command("ann bob --chapters chapters")
+      == refusal("chapters: row 3: ceiling must be 0 to 100000")
   })
 }
 
 test "one file can't stand for two readers, or for a reader and the planted errors" with scenarios {
-  with_files(() => {
+  with_small_book(() => {
     expect run_command("ann bob ./ann --ceiling 9") == refusal("ann and ./ann are the same file")
     expect run_command("ann bob --planted bob --ceiling 9")
       == refusal("bob and bob are the same file")
@@ -210,7 +198,7 @@ test "an option that's given twice is refused, so that neither value is dropped"
     ("--confidence", "99%", "1%"),
   )
   ceiling = if option == "--ceiling" { "" } else { " --ceiling 9" }
-  with_files(() => {
+  with_small_book(() => {
     write_file("more", "page,line\n4,1\n")
     write_file("whole", "chapter,first_page,last_page\nAll,1,9\n")
     expect run_command("ann bob{ceiling} {option} {first} {option} {second}")
@@ -219,7 +207,7 @@ test "an option that's given twice is refused, so that neither value is dropped"
 }
 
 test "a mistake in a file names the file" with scenarios {
-  with_files(() => {
+  with_small_book(() => {
     write_file("cy", "page,line\n1,x\n")
     expect run_command("ann cy --ceiling 9")
       == refusal("cy: row 2: line has to be a whole number, not \"x\"")
@@ -232,14 +220,14 @@ test "a mistake in a file names the file" with scenarios {
 
 test "the marks and the ceiling are needed" with scenarios {
   arguments = each("--ceiling 9", "ann bob", "ann bob --ceiling=-1")
-  with_files(() => {
+  with_small_book(() => {
     result = run_command(arguments)
     expect result.exit_code == 2 and result.stdout == ""
   })
 }
 
 test "a report that can't be written isn't taken for a success" with scenarios {
-  with_files(() => {
+  with_small_book(() => {
     process = start_command("ann bob --ceiling 9{each("", " --brief")}")
     process.close_output()
     expect process.wait_for_exit(1m) == 3
@@ -248,7 +236,7 @@ test "a report that can't be written isn't taken for a success" with scenarios {
 
 test "if a file can't be read, there's no verdict from the others" with scenarios {
   name = each("ann", "bob", "plants", "contents")
-  with_files(() => {
+  with_small_book(() => {
     scenarios.main_host().edit_disk(disk => { disk.denied = [name] })
     expect run_command("ann bob --planted plants --chapters contents --ceiling 1")
       == refusal("{name}: access is denied")
@@ -260,7 +248,7 @@ fn joined_rows(file: Str, line: Int) -> CommandResult {
 }
 
 test "ditto marks in a note get the file refused, so that no mark is lost" with scenarios {
-  with_files(() => {
+  in_empty_folder(() => {
     write_file("ann", "page,line,note\n1,1,teh\n2,5,\"\n3,7,recieve\n4,2,\"\n5,9,comma\n")
     write_file("bob", "page,line\n1,1\n2,5\n5,9\n")
     expect run_command("ann bob --ceiling 10 --allow 1 --confidence 80%") == joined_rows("ann", 3)
@@ -268,15 +256,15 @@ test "ditto marks in a note get the file refused, so that no mark is lost" with 
 }
 
 test "nor is a planted error or a chapter lost between ditto marks" with scenarios {
-  with_files(() => {
-    write_file("plants", "note;page;line\nswapped letters;1;1\n\";2;5\n\";3;7\n")
-    expect run_command("ann bob --planted plants --ceiling 10") == joined_rows("plants", 3)
+  with_small_book(() => {
+    write_file("noted", "note;page;line\nswapped letters;1;1\n\";2;5\n\";3;7\n")
+    expect run_command("ann bob --planted noted --ceiling 10") == joined_rows("noted", 3)
 
     write_file(
-      "contents",
+      "chapters",
       "chapter,first_page,last_page,setter\nThe Harbor,1,9,\"\nThe Storm,10,19,\"\n",
     )
-    expect run_command("ann bob --chapters contents --ceiling 10") == joined_rows("contents", 2)
+    expect run_command("ann bob --chapters chapters --ceiling 10") == joined_rows("chapters", 2)
   })
 }
 
@@ -303,7 +291,7 @@ test "a note may run over several lines, unless two of them could be whole rows"
     Read again: Whole book
 
     """
-  with_files(() => {
+  in_empty_folder(() => {
     write_file(
       "ann",
       "page,line,note\n1,1,teh\n2,5,{long_note}\n3,7,recieve\n"
@@ -344,7 +332,7 @@ test "a reader with another's marks is weighed as usual, with a warning" with sc
     No further pass is needed.
 
     """
-  with_files(() => {
+  in_empty_folder(() => {
     write_file("bob", "page,line\n1,1\n2,5\n5,9\n")
     write_file("ann", "page,line\n1,1\n2,5\n3,7\n4,2\n5,9\n")
     write_file("copy", "line;page;note\n9;5;comma\n1;1;teh\n5;2;\n1;1;again\n")
@@ -354,7 +342,7 @@ test "a reader with another's marks is weighed as usual, with a warning" with sc
 }
 
 test "each copy gets one warning, which names the first reader with those marks" with scenarios {
-  with_files(() => {
+  with_small_book(() => {
     for name in ["cy", "\u{1b}[1m"] { write_file(name, "page,line\n1,5\n2,8\n") }
     for name in ["idle", "absent"] { write_file(name, "page,line\n") }
 
@@ -366,7 +354,7 @@ test "each copy gets one warning, which names the first reader with those marks"
 }
 
 test "a copy gets no warning after a refusal, but does if the report is cut short" with scenarios {
-  with_files(() => {
+  with_small_book(() => {
     write_file("cy", "page,line\n1,5\n2,8\n")
     expect run_command("bob cy --ceiling 1")
       == refusal("Whole book: the ceiling is 1, but the readers have already found 2")
@@ -379,7 +367,7 @@ test "a copy gets no warning after a refusal, but does if the report is cut shor
 }
 
 test "a sheet of rulings can't stand for a reader, or for the planted errors" with scenarios {
-  with_files(() => {
+  with_small_book(() => {
     write_file("sheet", "page,line,ruling,to_page,to_line,marked_by\n3,3,,,,ann\n")
     expect run_command("ann bob {each("sheet", "--planted sheet")} --ceiling 9")
       == refusal("sheet: it has a column called ruling, so it can only be given to --rulings")
@@ -391,7 +379,7 @@ fn write_rulings(rows: Str) {
 }
 
 test "a moved mark belongs to the chapter where it lands, and catches a plant" with scenarios {
-  with_files(() => {
+  with_small_book(() => {
     write_rulings("2,8,move,4,9\n")
     printed =
       run_command("ann bob --planted plants --chapters contents --ceiling 9 --rulings sheet")
@@ -402,7 +390,7 @@ test "a moved mark belongs to the chapter where it lands, and catches a plant" w
 }
 
 test "a ruling can cure a stray mark or an exceeded ceiling, or cause one" with scenarios {
-  with_files(() => {
+  with_small_book(() => {
     write_file("cy", "page,line\n5,1\n")
     arguments = "ann cy --chapters contents --ceiling 0 --rulings sheet"
     write_rulings("5,1,stet,,\n3,3,move,2,8\n")
@@ -417,7 +405,7 @@ test "a ruling can cure a stray mark or an exceeded ceiling, or cause one" with 
 }
 
 test "the warning about copies goes by the files as given" with scenarios {
-  with_files(() => {
+  with_small_book(() => {
     write_file("cy", "page,line\n1,5\n2,8\n")
     write_rulings("1,5,stet,,\n2,8,stet,,\n")
     expect run_command("bob cy --ceiling 9 --rulings sheet").stderr == same_marks("cy", "bob")
@@ -427,7 +415,7 @@ test "the warning about copies goes by the files as given" with scenarios {
 }
 
 test "a mistake in the rulings names their file" with scenarios {
-  with_files(() => {
+  with_small_book(() => {
     arguments = "ann bob --ceiling 9 --rulings sheet"
     expect run_command(arguments) == refusal("sheet: no such file or folder")
     write_rulings("1,5,move,2,8\n2,8,move,1,5\n")
@@ -447,7 +435,7 @@ fn sheet_of(rows: Str) -> CommandResult {
 
 // Ann and Bob each have marks that aren't errors, and Bob counts some lines differently.
 fn with_doubtful_marks(scene: fn()) {
-  with_files(() => {
+  in_empty_folder(() => {
     write_file("ann.csv", "page,line\n1,4\n2,9\n3,12\n4,10\n5,1\n6,20\n7,15\n8,7\n9,2\n10,3\n")
     write_file(
       "bob.csv",
@@ -489,7 +477,7 @@ test "rulings carry over to the next sheet when a reader joins" with scenarios {
     1200,6,,1200,4,"Day, Cy.csv"
 
     """
-  with_files(() => {
+  in_empty_folder(() => {
     write_file("ann.csv", "page,line\n1,5\n2,8\n3,3\n3,4\n1200,4\n1200,8\n7,1\n")
     write_file("bob.csv", "page,line\n1,5\n2,9\n1200,4\n1200,8\n70,2\n")
     write_file("Day, Cy.csv", "page,line\n2,10\n3,3\n1200,6\n7,4\n8,1\n")
@@ -510,7 +498,7 @@ test "a sheet can be read back, whatever its readers are called" with scenarios 
     ("\"cy\"", "\"ann + \"\"cy\"\"\""),
     ("a\n1\t\u{1b}", "ann + a\u{fffd}1\u{fffd}\u{fffd}"),
   )
-  with_files(() => {
+  with_small_book(() => {
     write_file(name, "page,line\n1,5\n2,8\n3,3\n")
     write_rulings("3,3,keep,,\n")
     arguments = "ann '{name}' --queries --rulings sheet"
@@ -524,7 +512,7 @@ test "a sheet can be read back, whatever its readers are called" with scenarios 
 test "a sheet needs no ceiling, reads no chapters and gives no warnings" with scenarios {
   others =
     each("", " --chapters missing", " --ceiling 0 --allow 3 --confidence 1% --all --fractions")
-  with_files(() => {
+  with_small_book(() => {
     write_file("cy", "page,line\n1,5\n2,8\n")
     expect run_command("bob cy --queries{others}") == sheet_of("")
   })
@@ -533,10 +521,10 @@ test "a sheet needs no ceiling, reads no chapters and gives no warnings" with sc
 test "a sheet is refused for the same mistakes as a report" with scenarios {
   mistake =
     each("--ceiling 100001", "--confidence 0.95", "./ann", "dee", "sheet", "--rulings sheet")
-  with_files(() => {
+  with_small_book(() => {
     write_rulings("3,3,stet,,\n")
-    arguments = "ann bob --planted plants --chapters contents {mistake}"
-    write_file("contents", "chapter,first_page,last_page,ceiling\nAll,1,9,9\n")
+    arguments = "ann bob --planted plants --chapters whole {mistake}"
+    write_file("whole", "chapter,first_page,last_page,ceiling\nAll,1,9,9\n")
     refused = run_command(arguments)
     expect refused.exit_code == 2 and refused.stdout == ""
     expect run_command("{arguments} --queries") == refused
@@ -544,7 +532,7 @@ test "a sheet is refused for the same mistakes as a report" with scenarios {
 }
 
 test "a sheet that can't be written isn't taken for a success" with scenarios {
-  with_files(() => {
+  with_small_book(() => {
     process = start_command("ann bob --queries")
     process.close_output()
     expect process.wait_for_exit(1m) == 3
@@ -666,7 +654,7 @@ test "the rulings are counted once, after the last chapter" with scenarios {
     Read again: Two (pages 6-10)
 
     """
-  with_files(() => {
+  in_empty_folder(() => {
     write_file("ann.csv", "page,line\n0,3\n1,2\n2,5\n2,6\n5,38\n7,7\n")
     write_file("bob.csv", "page,line\n1,2\n2,5\n3,9\n6,1\n7,7\n80,4\n")
     write_file("contents", "chapter,first_page,last_page,ceiling\nOne,1,5,2\nTwo,6,10,6\n")
@@ -686,7 +674,7 @@ test "a brief report is just the end of the full one" with scenarios {
     Read again: Whole book
 
     """
-  with_files(() => {
+  in_empty_folder(() => {
     write_file("ann", "page,line\n1,1\n2,2\n")
     write_file("bob", "page,line\n1,1\n3,3\n")
     expect run_command("ann bob --ceiling 5 --brief --fractions")
@@ -696,7 +684,7 @@ test "a brief report is just the end of the full one" with scenarios {
 }
 
 test "--brief has no effect on a sheet" with scenarios {
-  with_files(() => {
+  in_empty_folder(() => {
     write_file("ann.csv", "page,line\n1,1\n2,2\n3,3\n4,10\n")
     write_file("bob.csv", "page,line\n1,1\n2,2\n3,3\n4,11\n")
     expect run_command("ann.csv bob.csv --brief --queries")
@@ -712,21 +700,13 @@ test "a brief report is refused for the same mistakes as a full one" with scenar
     "--ceiling 9 dee",
     "--ceiling 9 --rulings sheet",
   )
-  with_files(() => {
-    write_file("ann", "page,line\n1,1\n2,2\n3,3\n")
-    write_file("bob", "page,line\n1,1\n")
+  with_small_book(() => {
     write_rulings("4,4,stet,,\n")
     refused = run_command("ann bob {mistake}")
     expect refused.exit_code == 2 and refused.stdout == ""
     expect run_command("ann bob {mistake} --brief") == refused
   })
 }
-
-// The marks in The Harbor, the first chapter of the book in example/.
-const anns_harbor =
-  "page,line\n1,11\n2,3\n2,15\n2,21\n3,16\n4,25\n5,28\n7,11\n7,14\n8,22\n9,26\n12,18\n"
-
-const bobs_harbor = "page,line\n1,11\n2,3\n2,15\n2,21\n3,16\n5,28\n7,11\n7,14\n8,22\n9,26\n12,18\n"
 
 test "a brief report gives its chances in whole percents" with scenarios {
   expected = """
@@ -743,11 +723,7 @@ test "a brief report gives its chances in whole percents" with scenarios {
 
     """
   with_example_book(() => {
-    write_file(
-      "contents",
-      "chapter,first_page,last_page,ceiling\nThe Harbor,1,14,30\nThe Storm,15,30,20\n",
-    )
-    book = "ann.csv bob.csv --planted planted.csv --chapters contents"
+    book = "ann.csv bob.csv --planted planted.csv --chapters chapters.csv"
     expect run_command("{book} --allow 1 --confidence 90% --brief")
       == CommandResult { exit_code: 1, stdout: expected }
   })
@@ -763,9 +739,10 @@ test "a brief report rounds neither the standard nor the chance that decides" wi
     No further pass is needed.
 
     """
-  with_files(() => {
-    write_file("ann", anns_harbor)
-    write_file("bob", bobs_harbor)
+  in_empty_folder(() => {
+    agreed = "page,line\n1,11\n2,3\n2,15\n2,21\n3,16\n5,28\n7,11\n7,14\n8,22\n9,26\n12,18\n"
+    write_file("ann", "{agreed}4,25\n")
+    write_file("bob", agreed)
     write_file("plants", "page,line\n2,15\n7,11\n")
     book = "ann bob --planted plants --ceiling 30"
     expect run_command("{book} --allow 1 --confidence 97.25% --brief{each("", " --all")}")
@@ -787,7 +764,7 @@ test "a brief report has every chapter in order, however low its chance" with sc
     Read again: Three (pages 9-12); Two (pages 5-8); Four (pages 13-14)
 
     """
-  with_files(() => {
+  in_empty_folder(() => {
     write_file("ann", "page,line\n1,1\n5,1\n9,1\n")
     write_file("bob", "page,line\n1,1\n5,2\n")
     write_file(
@@ -811,7 +788,7 @@ test "a brief report with rulings begins by counting them" with scenarios {
     No further pass is needed.
 
     """
-  with_files(() => {
+  in_empty_folder(() => {
     write_file("ann", "page,line\n1,1\n2,2\n3,3\n4,10\n6,6\n")
     write_file("bob", "page,line\n1,1\n2,2\n2,30\n3,3\n4,11\n")
     write_rulings("4,11,move,4,10\n2,30,stet,,\n")
@@ -830,7 +807,7 @@ test "a brief report still warns of a copy" with scenarios {
     No further pass is needed.
 
     """
-  with_files(() => {
+  in_empty_folder(() => {
     for name in ["ann", "bob"] { write_file(name, "page,line\n1,1\n2,2\n3,3\n") }
     expect run_command("ann bob --ceiling 4 --confidence 75% --brief")
       == CommandResult { exit_code: 0, stdout: expected, stderr: same_marks("bob", "ann") }
@@ -843,23 +820,17 @@ test "a chapter that just misses the standard isn't shown as meeting it" with sc
     ("--ceiling 249 --allow 248 --confidence 100%", " 99%  read again\n"),
     ("--ceiling 36 --allow 34 --confidence 95%", " 94%  read again\n"),
   )
-  with_files(() => {
+  in_empty_folder(() => {
     write_file("idle", "page,line\n")
     result = run_command("idle {options} --brief")
     expect result.exit_code == 1 and result.stdout.contains(row_end)
   })
 }
 
-// The book in example/, whose planted errors are also split between two files.
-fn with_example_book(scene: fn()) {
-  with_files(() => {
-    write_file("ann.csv", anns_harbor + "15,27\n16,29\n18,13\n20,17\n22,4\n23,11\n23,23\n24,9\n")
-    write_file("bob.csv", bobs_harbor + "15,27\n18,13\n20,17\n21,28\n23,11\n23,13\n24,9\n26,17\n")
-    write_file("planted.csv", "page,line\n2,15\n7,11\n20,17\n23,28\n")
-    write_file("plant1.csv", "page,line\n2,15\n7,11\n")
-    write_file("plant2.csv", "page,line\n20,17\n23,28\n")
-    scene()
-  })
+// Splits the example book's planted errors between two files.
+fn write_split_plants() {
+  write_file("plant1.csv", "page,line\n2,15\n7,11\n")
+  write_file("plant2.csv", "page,line\n20,17\n23,28\n")
 }
 
 fn after_planted(file: Str) -> CommandResult {
@@ -874,7 +845,10 @@ test "a second file of planted errors isn't taken for a reader" with scenarios {
     "ann.csv bob.csv --planted plant1.csv plant2.csv --ceiling 23 --allow 1",
     "--planted plant1.csv plant2.csv --queries ann.csv bob.csv",
   )
-  with_example_book(() => { expect run_command(arguments) == after_planted("plant2.csv") })
+  with_example_book(() => {
+    write_split_plants()
+    expect run_command(arguments) == after_planted("plant2.csv")
+  })
 }
 
 test "all the readers may come straight after the planted file" with scenarios {
@@ -918,9 +892,11 @@ test "a name after the planted file's is a reader's only if all the readers stan
   rng.shuffle(edit pieces)
   next = 1 + (pieces.find(planted) else panic("it was only shuffled"))
   if is_split { pieces.insert(next, "plant2.csv") }
-  if ends_with_dashes { pieces.extend(["--", "bob"]) }
+  if ends_with_dashes { pieces.extend(["--", "dee.csv"]) }
   names = pieces.filter(piece => not piece.starts_with("--"))
   with_example_book(() => {
+    write_split_plants()
+    write_file("dee.csv", "page,line\n2,8\n1,5\n")
     result = run_command(pieces.join(" "))
     if pieces.get(next) is some(name)
         and names.has(name)
@@ -934,14 +910,14 @@ test "a name after the planted file's is a reader's only if all the readers stan
 }
 
 test "after --, a reader's file may be called --planted" with scenarios {
-  with_files(() => {
+  with_small_book(() => {
     write_file("--planted", "page,line\n1,5\n")
     expect run_command("--ceiling 9 -- --planted ann bob").stdout
       .contains("Marks: --planted 1, ann 3, bob 2\n")
   })
 }
 
-const one_chapter = "ann.csv bob.csv --chapters chapters.csv --ceiling 24 --confidence 50%"
+const one_chapter = "ann.csv bob.csv --chapters one.csv --ceiling 24 --confidence 50%"
 
 test "a ceiling under a pasted heading is used" with scenarios {
   heading = each("ceiling\u{a0}", "ceiling\u{200b}", "\u{200b}ceiling\u{a0}")
@@ -955,7 +931,7 @@ test "a ceiling under a pasted heading is used" with scenarios {
 
     """
   with_example_book(() => {
-    write_file("chapters.csv", "chapter,first_page,last_page,{heading}\nA,1,30,90\n")
+    write_file("one.csv", "chapter,first_page,last_page,{heading}\nA,1,30,90\n")
     expect run_command("{one_chapter} --brief") == CommandResult { exit_code: 1, stdout: expected }
   })
 }
@@ -988,14 +964,14 @@ test "a misspelled ceiling gets a warning" with scenarios {
 
     """
   with_example_book(() => {
-    write_file("chapters.csv", misspelled_ceiling)
+    write_file("one.csv", misspelled_ceiling)
     expect run_command("{one_chapter} --brief")
-      == CommandResult { exit_code: 0, stdout: expected, stderr: no_ceiling_column("chapters.csv") }
+      == CommandResult { exit_code: 0, stdout: expected, stderr: no_ceiling_column("one.csv") }
   })
 }
 
 test "that warning comes whenever those about copies would, and after them" with scenarios {
-  with_files(() => {
+  with_small_book(() => {
     write_file("cy", "page,line\n1,5\n2,8\n")
     write_file("\u{1b}[1m", misspelled_ceiling)
     book = "bob cy --chapters ./\u{1b}[1m"
@@ -1036,21 +1012,21 @@ test "no named column is passed over in silence for lack of a ceiling column" (
   between = [",", ";", "\t", "|"][rng.below(4)]
   rows = [columns.map(column => column.0), columns.map(column => column.1)]
   ceilings = extras.count(extra => extra is :ceiling | :empty_ceiling)
-  arguments = "ann bob --chapters contents --ceiling 9 --confidence 50%"
+  arguments = "ann bob --chapters chapters --ceiling 9 --confidence 50%"
     + if is_brief { " --brief" } else { "" }
-  with_files(() => {
-    write_file("contents", rows.map(row => row.join(between)).join("\n"))
+  with_small_book(() => {
+    write_file("chapters", rows.map(row => row.join(between)).join("\n"))
     result = run_command(arguments)
     if ceilings > 1 {
-      expect result == refusal("contents: line 1 of the file: two columns have the same name")
+      expect result == refusal("chapters: line 1 of the file: two columns have the same name")
       return
     }
 
     // Apart from the warning, it's the same as if the file had just the columns that are read.
     own = if extras.has(:ceiling) { "4" } else { "" }
-    write_file("contents", "chapter,first_page,last_page,ceiling\nA,1,9,{own}\n")
+    write_file("chapters", "chapter,first_page,last_page,ceiling\nA,1,9,{own}\n")
     is_doubtful = ceilings == 0 and extras.any(extra => extra.is_unread)
-    stderr = if is_doubtful { no_ceiling_column("contents") } else { "" }
+    stderr = if is_doubtful { no_ceiling_column("chapters") } else { "" }
     expect result.exit_code <= 1 and result == CommandResult { ..run_command(arguments), stderr }
   })
 }
