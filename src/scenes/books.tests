@@ -23,3 +23,8 @@ pub fn with_example_book(scene: fn()) {
     scene()
   })
 }
+
+// Writes these rows under their heading, in a file called sheet.
+pub fn write_rulings(rows: Str) {
+  write_file("sheet", "page,line,ruling,to_page,to_line\n{rows}")
+}
