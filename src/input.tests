@@ -168,7 +168,7 @@ test "if each line is a whole row, every chapter counts or the file is refused" 
     == List.filled_by(rows.size, page => page)
 }
 
-test "the heading and empty rows can't join rows either" {
+test "a quotation mark in the heading or in an empty row can't join rows" {
   (text, line) = each(
     ("page,line,\"\n1,1,teh\n2,5,\"\n3,7,comma\n", 1),
     ("\u{feff}\n,,\n\",page,line\n\",1,1\n", 3),
@@ -310,7 +310,7 @@ test "a file with a ruling column isn't taken for marks, even if it has no rows"
   }
 }
 
-test "other files may speak of a ruling" {
+test "marks may mention a ruling, and a list of chapters may have a ruling column" {
   text = each("page,line,my ruling\n3,7,ruling\n", "page;line;see: ruling, page, line\n3;7;none\n")
   expect places(text).keys() == [Place { page: 3, line: 7 }]
   expect chapter_list(

@@ -1,7 +1,4 @@
-fn on_lines(lines: [Line]) -> Set<Place> { Set.of(lines.map(line => Place { page: 1, line })) }
-
-// There are few lines, so that generated marks often match.
-type Line = Int where 0 <= it < 10
+import ./one_page { at, on_lines }
 
 test "an error that several readers marked counts once" {
   readers: List<Set<Place>> = [on_lines([1, 2, 3]), on_lines([2, 3, 4]), on_lines([3])]
@@ -22,11 +19,14 @@ test "planted errors count as catches, but not as the book's own" {
 }
 
 test "a twin is the first earlier reader with the same marks, planted or not" {
-  readers: List<List<Line>> = [[], [1, 2], [1, 2, 3], [2, 1], [], [1], [1, 2], [3, 2, 1]]
+  readers: List<List<Size>> = [[], [1, 2], [1, 2, 3], [2, 1], [], [1], [1, 2], [3, 2, 1]]
   marks = Marks { readers: readers.map(reader => on_lines(reader)), planted: on_lines([3]) }
   expect List.filled_by(readers.size, reader => marks.first_twin(reader))
     == [none, none, none, 1, none, none, 1, 2]
 }
+
+// There are few lines, so that generated marks often match.
+type Line = Int where 0 <= it < 10
 
 test "the tally matches a count made line by line" (
   readers: List<List<Line>>,
@@ -40,11 +40,15 @@ test "the tally matches a count made line by line" (
       found += 1
     }
 
-    for at, reader in readers {
-      if reader.has(line) { catches[at] += 1 }
+    for index, reader in readers {
+      if reader.has(line) { catches[index] += 1 }
     }
   }
 
-  marks = Marks { readers: readers.map(reader => on_lines(reader)), planted: on_lines(planted) }
+  marks = Marks {
+    readers: readers.map(reader => Set.of(reader.map(line => at(line)))),
+    planted: Set.of(planted.map(line => at(line))),
+  }
+
   expect marks.tally() == Tally { found, planted: plants, catches }
 }

@@ -1,8 +1,5 @@
+import ./one_page { at, on_lines }
 import ./rulings { Entry }
-
-fn at(line: Size) -> Place { Place { page: 1, line } }
-
-fn on_lines(lines: [Size]) -> Set<Place> { Set.of(lines.map(at)) }
 
 fn undecided(line: Size, suggestion: Size?) -> Query {
   Query { place: at(line), status: :undecided(suggestion.map(at)) }

@@ -1,6 +1,4 @@
-fn at(line: Size) -> Place { Place { page: 1, line } }
-
-fn on_lines(lines: [Size]) -> Set<Place> { Set.of(lines.map(at)) }
+import ./one_page { at, on_lines }
 
 // Line 4 is a planted error that was caught, and line 8 is one that wasn't.
 fn given() -> Marks {

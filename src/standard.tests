@@ -43,7 +43,7 @@ test "a percentage is read exactly" {
   expect Confidence.read(text)?.chance == Fraction.of(numerator, denominator)
 }
 
-test "anything else is refused" {
+test "a confidence that isn't a percentage from 0% to 100% is refused" {
   text = each("95", "0.95", "%", ".%", "", "-1%", "100.01%", "9.5.1%", "1e1%", "9 5%", "95%%")
   expect Confidence.read(text) is none
 }
