@@ -25,6 +25,15 @@ test "if a file can't be read, there's no verdict from the others" with scenario
   })
 }
 
+test "a file whose separator is unclear is refused" with scenarios {
+  with_small_book(() => {
+    write_file("cy", "page;line;see also: book, page, line\n3;7;Psalms, 12, 4\n")
+    expect run_command("ann cy --ceiling 9") == refusal(
+      "cy: the separator is unclear, so rename the column whose heading lists other columns"
+    )
+  })
+}
+
 fn joined_rows(file: Str, line: Int) -> CommandResult {
   refusal("{file}: line {line} of the file: a quotation mark there may be joining rows")
 }
@@ -104,6 +113,14 @@ test "a sheet with a pasted heading isn't taken for a reader" with scenarios {
     )
     expect run_command("ann.csv bob.csv sheet.csv --ceiling 50")
       == refusal("sheet.csv: it has a column called ruling, so it can only be given to --rulings")
+  })
+}
+
+test "chapters that share a page are refused" with scenarios {
+  with_small_book(() => {
+    write_file("chapters", "chapter,first_page,last_page\nOne,1,9\nTwo,9,12\n")
+    expect run_command("ann bob --chapters chapters --ceiling 9")
+      == refusal("chapters: row 3: page 9 is already in the chapter \"One\"")
   })
 }
 

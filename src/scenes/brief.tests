@@ -79,6 +79,30 @@ test "a brief report doesn't show a chapter that just misses the standard as mee
   })
 }
 
+test "two chapters that both read 99% each get the verdict of their exact chance" with scenarios {
+  expected = """
+    Standard: a chance of at least 99.6% that at most 248 errors remain.
+
+    Chapter       Found  Expected left  Chance  Verdict
+    One               0          124.0    100%  passes
+    Two               0          124.5     99%  passes
+    Three             0          125.0     99%  read again
+    All chapters      0          373.5
+
+    Read again: Three (pages 20-29)
+
+    """
+  in_empty_folder(() => {
+    write_file("idle.csv", "page,line\n")
+    write_file(
+      "chapters.csv",
+      "chapter,first_page,last_page,ceiling\nOne,1,9,248\nTwo,10,19,249\nThree,20,29,250\n",
+    )
+    expect run_command("idle.csv --chapters chapters.csv --allow 248 --confidence 99.6% --brief")
+      == CommandResult { exit_code: 1, stdout: expected }
+  })
+}
+
 test "a brief report has every chapter in order, however low its chance" with scenarios {
   expected = """
     Standard: a chance of at least 95% that no errors remain.

@@ -58,6 +58,8 @@ test "one file can't stand for two readers, or for a reader and the planted erro
     expect run_command("ann bob ./ann --ceiling 9") == refusal("ann and ./ann are the same file")
     expect run_command("ann bob --planted bob --ceiling 9")
       == refusal("bob and bob are the same file")
+    expect run_command("ann bob --planted ./ann --ceiling 9")
+      == refusal("ann and ./ann are the same file")
   })
 }
 
@@ -78,6 +80,7 @@ test "a second file of planted errors isn't taken for a reader" with scenarios {
   arguments = each(
     "ann.csv bob.csv --planted plant1.csv plant2.csv --ceiling 23 --allow 1",
     "--planted plant1.csv plant2.csv --queries ann.csv bob.csv",
+    "--ceiling 9 --planted=plant1.csv plant2.csv -- ann.csv bob.csv",
   )
   with_example_book(() => {
     write_split_plants()

@@ -85,6 +85,107 @@ test "unlikely numbers share a row, unless all are asked for" with scenarios {
   })
 }
 
+// Rows that mark the first `lines` lines of a page.
+fn top_of_page(page: Int, lines: Size) -> Text {
+  List.filled_by(lines, at => "{page},{at + 1}\n").join("")
+}
+
+test "with no overlap the odds lean on the ceiling, and the lowest numbers share a row"
+    with scenarios {
+  expected = """
+    == Calm (pages 1-9) ==
+    Marks: ann.csv 20, bob.csv 20
+    Found: 19 errors of at most 30, 19 by more than one reader
+    Planted: 4, 1 caught (missed: page 2 line 9, page 2 line 10, page 9 line 4)
+
+    Remaining  Chance  Or fewer
+            0  51.58%    51.58%  ####################
+            1  28.65%    80.24%  ###########
+            2  12.03%    92.28%  ####
+            3   4.70%    96.98%  #
+            4   1.81%    98.79%
+            5   0.71%    99.50%
+            6   0.28%    99.79%
+            7   0.11%    99.91%
+            8   0.05%    99.96%
+            9   0.02%    99.98%
+           10  <0.01%    99.99%
+           11  <0.01%   100.00%
+
+    == Gale (pages 10-19) ==
+    Marks: ann.csv 20, bob.csv 20
+    Found: 40 errors of at most 54, 0 by more than one reader
+
+    Remaining  Chance  Or fewer
+          0-2  <0.01%    <0.01%
+            3   0.01%     0.02%
+            4   0.05%     0.07%
+            5   0.14%     0.22%
+            6   0.36%     0.58%
+            7   0.79%     1.38%
+            8   1.63%     3.01%
+            9   3.11%     6.12%  #
+           10   5.60%    11.72%  ##
+           11   9.59%    21.31%  ###
+           12  15.74%    37.06%  ######
+           13  24.88%    61.94%  #########
+           14  38.05%   100.00%  ###############
+
+    Standard: a chance of at least 95% that at most 2 errors remain.
+
+    Chapter       Found  Expected left  Chance  Verdict
+    Calm             19            0.8  92.28%  read again
+    Gale             40           12.6  <0.01%  read again
+    All chapters     59           13.4
+
+    Read again: Calm (pages 1-9); Gale (pages 10-19)
+
+    """
+  in_empty_folder(() => {
+    write_file("ann.csv", "page,line\n" + top_of_page(1, 20) + top_of_page(11, 20))
+    write_file("bob.csv", "page,line\n" + top_of_page(1, 20) + top_of_page(12, 20))
+    write_file("planted.csv", "page,line\n1,20\n2,9\n2,10\n9,4\n")
+    write_file("chapters.csv", "chapter,first_page,last_page,ceiling\nCalm,1,9,30\nGale,10,19,\n")
+    book = "ann.csv bob.csv --planted planted.csv --chapters chapters.csv"
+    expect run_command("{book} --ceiling 54 --allow 2")
+      == CommandResult { exit_code: 1, stdout: expected }
+  })
+}
+
+test "each file of a book may have its own separator and layout" with scenarios {
+  expected = """
+    == One, at sea (pages 1-9) ==
+    Marks: ann.tsv 8, bob.txt 7, cy.csv 7
+    Found: 8 errors of at most 14, 8 by more than one reader
+
+    Remaining  Chance  Or fewer
+            0  94.82%    94.82%  #####################################
+            1   4.68%    99.51%  #
+            2   0.42%    99.93%
+            3   0.05%    99.98%
+            4  <0.01%    99.99%
+            5  <0.01%    99.99%
+            6  <0.01%   100.00%
+
+    Standard: a chance of at least 95% that no errors remain.
+
+    Chapter      Found  Expected left  Chance  Verdict
+    One, at sea      8            0.1  94.82%  read again
+
+    Read again: One, at sea (pages 1-9)
+
+    """
+  in_empty_folder(() => {
+    anns_rows = List.filled_by(8, at => "{at + 1}\ta, b\t003\r\n").join("")
+    write_file("ann.tsv", "\u{feff}Line\tNote\tPAGE\r\n{anns_rows}\t\t\r\n1\tagain\t3\r\n")
+    write_file("bob.txt", "page,line\n{top_of_page(3, 7)}".replace(",", " | "))
+    write_file("cy.csv", "page,line\n3,2\n3,3\n3,4\n3,5\n3,6\n3,7\n3,8\n")
+    write_file("chapters.txt", "chapter\t|\tfirst page\t|\tlast page\nOne, at sea\t|\t1\t|\t9\n")
+    expect run_command("ann.tsv bob.txt cy.csv --chapters chapters.txt --ceiling 14 --all")
+      == CommandResult { exit_code: 1, stdout: expected }
+  })
+}
+
 test "the chances can be shown as exact fractions" with scenarios {
   table_text = """
     Remaining  Chance  Or fewer

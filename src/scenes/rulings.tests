@@ -30,6 +30,15 @@ test "a ruling can cure a stray mark or an exceeded ceiling, or cause one" with 
   })
 }
 
+test "a mark that's moved out of every chapter is refused at its new place" with scenarios {
+  with_small_book(() => {
+    write_file("chapters", "chapter,first_page,last_page\nOne,1,9\n")
+    write_rulings("3,3,move,30,3\n")
+    expect run_command("ann bob --chapters chapters --rulings sheet --ceiling 9")
+      == refusal("ann: page 30 line 3 isn't in any chapter, and a ruling moves a mark there")
+  })
+}
+
 test "the rulings are counted once, after the last chapter" with scenarios {
   expected = """
     == One (pages 1-5) ==
