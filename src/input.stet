@@ -2,19 +2,13 @@
 import csv
 import ./chapters { Ceiling, Chapter, Contents }
 import ./marks { Marks, Place }
+import ./mistakes { Mistake }
 import ./numerals
-import ./rulings { Entry, Refusal, Ruling, Rulings }
+import ./rulings { Entry, Ruling, Rulings }
 
 const separators: [csv.Separator; 4] = [',', ';', '\t', '|']
 
-// What's wrong with a file, in words for the editor.
-pub data Mistake { message: Text }
-
 data Row { number: Size, names: [Text], cells: [Text] } where names.size == cells.size
-
-fn in_row(row_number: Size, message: Str) -> Mistake {
-  Mistake { message: "row {row_number}: {message}" }
-}
 
 // Passes each row after the heading to `handle`. A mistake in a row gains the row's number.
 fn each_row(
@@ -83,7 +77,7 @@ fn split_rows(
       }
 
       handle(Row { number: rows.row_number, names, cells: rows.row }) catch e {
-        fail in_row(rows.row_number, e.message)
+        fail e.in_row(rows.row_number)
       }
     }
   } catch csv.ParseError(e) {
@@ -278,7 +272,7 @@ pub fn rulings_on(text: Str, marks: Marks) -> Rulings {
     if entry(row) is some(read) { entries.push(read) }
   })
 
-  Rulings.of(entries, marks) catch refusal { fail in_row(refusal.entry.row, describe(refusal)) }
+  Rulings.of(entries, marks) catch refusal { fail mistakes.of_ruling(refusal) }
 }
 
 fn entry(row: Row) -> Entry? {
@@ -306,14 +300,4 @@ fn entry(row: Row) -> Entry? {
   }
 
   Entry { row: row.number, place: place(row), ruling }
-}
-
-fn describe(refusal: Refusal) -> Text {
-  ruled = refusal.entry.place
-  match refusal.fault {
-    :ruled_twice => "{ruled} already has a ruling"
-    :unmarked => "no reader marked {ruled}"
-    :planted => "{ruled} is a planted error, so it can't be ruled stet or move"
-    :destination_ruled(to) => "marks can't be moved to {to}, which is itself ruled stet or move"
-  }
 }

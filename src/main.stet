@@ -5,6 +5,7 @@ import system
 import ./chapters { Ceiling, Contents }
 import ./input { ChapterList }
 import ./marks { Marks, Place }
+import ./mistakes { Mistake }
 import ./queries
 import ./report
 import ./review
@@ -52,12 +53,12 @@ fn with_ceiling_limit(e: cli.Error) -> cli.Error {
 }
 
 fn read_text(file: cli.File) -> Text {
-  io.read_text(file.path()) catch e { fail input.Mistake { message: e.unquoted() } }
+  io.read_text(file.path()) catch e { fail Mistake { message: e.unquoted() } }
 }
 
 fn read_places(file: cli.File) -> Set<Place> {
   text = read_text(file)
-  input.places(text) catch e { fail input.Mistake { message: "{file.text()}: {e.message}" } }
+  input.places(text) catch e { fail e.in_file(file.text()) }
 }
 
 // A file that's given twice would look like two readers in perfect agreement, or like a reader who
@@ -66,11 +67,11 @@ fn refuse_repeats(files: [cli.File]) {
   for at, file in files {
     for earlier in files[..at] {
       is_repeat = io.is_same_file(earlier.path(), file.path()) catch e {
-        fail input.Mistake { message: e.unquoted() }
+        fail Mistake { message: e.unquoted() }
       }
 
       if is_repeat {
-        fail input.Mistake { message: "{earlier.text()} and {file.text()} are the same file" }
+        fail Mistake { message: "{earlier.text()} and {file.text()} are the same file" }
       }
     }
   }
@@ -81,7 +82,7 @@ fn refuse_repeats(files: [cli.File]) {
 fn refuse_second_planted_file(options: Options) {
   names = names_after_planted_file(Env.args().map(word => "{word}"))
   if 0 < names.size < options.readers.size {
-    fail input.Mistake {
+    fail Mistake {
       message: "{names[0]} comes straight after the planted file, but planted errors have to be in "
         + "one file. If it's a reader's, name all the readers side by side",
     }
@@ -145,9 +146,7 @@ fn read_rulings(options: Options, marks: Marks) -> Rulings {
 
   file = options.rulings else return Rulings.empty()
   text = read_text(file)
-  input.rulings_on(text, marks) catch e {
-    fail input.Mistake { message: "{file.text()}: {e.message}" }
-  }
+  input.rulings_on(text, marks) catch e { fail e.in_file(file.text()) }
 }
 
 fn read_contents(options: Options) -> ChapterList {
@@ -166,28 +165,14 @@ fn read_contents(options: Options) -> ChapterList {
   }
 
   file = options.chapters else {
-    ceiling = options.ceiling else fail input.Mistake {
-      message: "--ceiling is needed, or --chapters with a ceiling for each",
-    }
+    ceiling = options.ceiling
+      else fail Mistake { message: "--ceiling is needed, or --chapters with a ceiling for each" }
 
     return ChapterList { contents: Contents.undivided(ceiling), may_misspell_ceiling: false }
   }
 
   text = read_text(file)
-  input.chapter_list(text, options.ceiling) catch e {
-    fail input.Mistake { message: "{file.text()}: {e.message}" }
-  }
-}
-
-fn describe(problem: review.Problem, names: [Text], decided: Rulings) -> Text {
-  match problem {
-    :stray_mark(reader, place) => {
-      cause = if decided.moves_marks_to(place) { ", and a ruling moves a mark there" } else { "" }
-      "{names[reader]}: {place} isn't in any chapter{cause}"
-    }
-    :stray_plant(place) => "the planted error at {place} isn't in any chapter"
-    :ceiling_too_low(chapter, found) => "{chapter.title}: the ceiling is {chapter.ceiling}, but the readers have already found {found}"
-  }
+  input.chapter_list(text, options.ceiling) catch e { fail e.in_file(file.text()) }
 }
 
 data Outcome { text: Text, warnings: List<Text> = [], needs_another_pass: Bool = false }
@@ -216,7 +201,7 @@ fn judge_book(options: Options) -> Outcome {
   marks = decided.apply(given)
   required = Standard { allowed: options.allow, confidence: options.confidence }
   reviews = review.review_book(marks, contents, required) catch problem {
-    fail input.Mistake { message: describe(problem, names, decided) }
+    fail mistakes.of_book(problem, names, decided)
   }
 
   style = report.Style {
