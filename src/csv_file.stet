@@ -4,35 +4,92 @@ import ./mistakes { Mistake }
 
 const separators: [csv.Separator; 4] = [',', ';', '\t', '|']
 
+// The columns that are read from one kind of file.
+pub data Columns { needed: [Str], optional: [Str] = [] }
+
+pub fn Columns.has(self, name: Str) -> Bool { @needed.has(name) or @optional.has(name) }
+
+// A file whose heading has been read.
+pub type CsvFile {
+  pub readonly heading: List<Text>,  // as `column_name` gives each name
+  text: Str,
+  columns: Columns,
+  separator: csv.Separator,
+  at_heading: csv.Reader,  // each pass over the rows starts from a copy of this
+}
+
 pub data Row { number: Size, names: [Text], cells: [Text] } where names.size == cells.size
 
-// Passes each row after the heading to `handle`. A mistake in a row gains the row's number.
-pub fn each_row(
-  text: Str,
-  needed: [Str],
-  optional: [Str],
-  handle: fn(Row) fails Mistake,
-  refuses_rulings: Bool = false,
-) {
-  separator = find_separator(text, needed, optional)
-  if refuses_rulings and has_columns(text, separator, ["ruling"]) {
-    fail Mistake { message: "it has a column called ruling, so it can only be given to --rulings" }
+// Finds the separator by the heading, since commas in other columns can mislead a guess. If none
+// gives the columns that are needed, the guess is still the best way to say what's wrong.
+pub fn CsvFile.of(text: Str, columns: Columns) -> CsvFile {
+  candidates = separators
+    .filter_map(separator => CsvFile.split_by(text, columns, separator) catch _ { none })
+    .filter(file => file.find_missing_column() is none)
+  first = candidates.first() else return CsvFile.split_by(text, columns, csv.guess_separator(text))
+  if candidates.size == 1 { return first }
+
+  // A heading such as "see also: book, page, line" gives the columns too, so the rows decide.
+  fits = candidates.filter_map(file => Fit { file, cells: try file.used_cells() })
+
+  // If tabs and something else both fit, the tabs are only lining up the cells.
+  chosen = fits.min_by(fit => fit.file.separator == '\t') else return first
+  if fits.any(other => other.cells != chosen.cells) {
+    fail Mistake {
+      message: "the separator is unclear, so rename the column whose heading lists other columns",
+    }
   }
 
+  chosen.file
+}
+
+// A file whose rows all fit its separator, and the cells that would be used.
+data Fit { file: CsvFile, cells: List<Text> }
+
+// Returns none if the file doesn't fit its separator.
+fn CsvFile.used_cells(self) -> List<Text>? {
+  var cells = List<Text>()
+  @split_rows(row => {
+    for column in @columns.needed + @columns.optional { cells.push(cell(row, column)) }
+  }) catch _ {
+    return none
+  }
+
+  cells
+}
+
+fn CsvFile.split_by(text: Str, columns: Columns, separator: csv.Separator) -> CsvFile {
+  var rows = csv.reader(text, separator)
+  has_heading = next_filled_row(edit rows)
+  heading: List<Text> = if has_heading { rows.row.map(column_name) } else { [] }
+  CsvFile { heading, text, columns, separator, at_heading: rows }
+}
+
+fn CsvFile.find_missing_column(self) -> Str? {
+  for column in @columns.needed {
+    if not @heading.has(column) { return column }
+  }
+
+  none
+}
+
+// Passes each row after the heading to `handle`. A mistake in a row gains the row's number.
+pub fn CsvFile.each_row(self, handle: fn(Row) fails Mistake) {
   // Broken CSV is left for `split_rows` to report, in its turn among the other mistakes.
-  if (find_joined_row(text, separator) catch _ { none }) is some(line) {
+  if (@find_joined_row() catch _ { none }) is some(line) {
     fail Mistake { message: "line {line} of the file: a quotation mark there may be joining rows" }
   }
 
-  split_rows(text, separator, needed, optional, handle)
+  @split_rows(handle)
 }
 
 // CSV reads the lines between two ditto marks as one long note. This finds the first row that has
-// two lines with enough separators to be whole rows, and returns the line on which it begins.
-fn find_joined_row(text: Str, separator: csv.Separator) -> Size? {
-  var heading = csv.reader(text, separator), rows = csv.reader(text, separator)
-  enough = read_heading(edit heading).size - 1
-  between = "{Char(separator)}"
+// two lines with enough separators to be whole rows, and returns the line on which it begins. That
+// may be the heading, or an empty row above it.
+fn CsvFile.find_joined_row(self) -> Size? {
+  var rows = csv.reader(@text, @separator)
+  enough = @heading.size - 1
+  between = "{Char(@separator)}"
   while rows.next() {
     if not rows.row.any(value => value.has('\n')) { continue }
     written = rows.row.join(between)
@@ -44,88 +101,27 @@ fn find_joined_row(text: Str, separator: csv.Separator) -> Size? {
   none
 }
 
-fn split_rows(
-  text: Str,
-  separator: csv.Separator,
-  needed: [Str],
-  optional: [Str],
-  handle: fn(Row) fails Mistake,
-) {
-  {
-    var rows = csv.reader(text, separator)
-    names = read_heading(edit rows)
-    for column in needed {
-      if not names.any(name => name == column) {
-        fail Mistake { message: "the first row has to name a column called {column}" }
-      }
-    }
+fn CsvFile.split_rows(self, handle: fn(Row) fails Mistake) {
+  if @find_missing_column() is some(column) {
+    fail Mistake { message: "the first row has to name a column called {column}" }
+  }
 
-    for name in names {
-      is_used = needed.has(name) or optional.has(name)
-      if is_used and names.count(other => other == name) > 1 {
-        fail csv.ParseError { line: rows.line, kind: :duplicate_column }
-      }
-    }
+  if @heading.any(name => @columns.has(name) and @heading.count(other => other == name) > 1) {
+    fail broken_csv(@at_heading.line, :duplicate_column)
+  }
 
-    while next_filled_row(edit rows) {
-      if rows.row.size != names.size {
-        fail csv.ParseError { line: rows.line, kind: :wrong_cell_count }
-      }
+  var rows = copy @at_heading
+  while next_filled_row(edit rows) {
+    if rows.row.size != @heading.size { fail broken_csv(rows.line, :wrong_cell_count) }
 
-      handle(Row { number: rows.row_number, names, cells: rows.row }) catch e {
-        fail e.in_row(rows.row_number)
-      }
+    handle(Row { number: rows.row_number, names: @heading, cells: rows.row }) catch e {
+      fail e.in_row(rows.row_number)
     }
-  } catch csv.ParseError(e) {
-    fail Mistake { message: "line {e.line} of the file: {e.kind.message()}" }
   }
 }
 
-// Goes by the heading, since commas in other columns can mislead a guess. If no separator gives the
-// columns that are needed, the guess is still the best way to say what's wrong.
-fn find_separator(text: Str, needed: [Str], optional: [Str]) -> csv.Separator {
-  candidates = separators.filter(separator => has_columns(text, separator, needed))
-  first = candidates.first() else return csv.guess_separator(text)
-  if candidates.size == 1 { return first }
-
-  // A heading such as "see also: book, page, line" gives the columns too, so the rows decide.
-  readings = candidates.filter_map(separator => reading(text, separator, needed, optional))
-
-  // If tabs and something else both fit, the tabs are only lining up the cells.
-  chosen = readings.min_by(one => one.separator == '\t') else return first
-  if readings.any(other => other.cells != chosen.cells) {
-    fail Mistake {
-      message: "the separator is unclear, so rename the column whose heading lists other columns",
-    }
-  }
-
-  chosen.separator
-}
-
-fn has_columns(text: Str, separator: csv.Separator, columns: [Str]) -> Bool {
-  var rows = csv.reader(text, separator)
-  names = read_heading(edit rows) catch _ { return false }
-  columns.all(column => names.any(name => name == column))
-}
-
-// The cells that would be used, if the file had this separator.
-data Reading { separator: csv.Separator, cells: List<Text> }
-
-// Returns none if the file doesn't fit the separator.
-fn reading(text: Str, separator: csv.Separator, needed: [Str], optional: [Str]) -> Reading? {
-  var cells = List<Text>()
-  split_rows(text, separator, needed, optional, row => {
-    for column in needed + optional { cells.push(cell(row, column)) }
-  }) catch _ {
-    return none
-  }
-
-  Reading { separator, cells }
-}
-
-fn read_heading(edit rows: csv.Reader) -> List<Text> {
-  if not next_filled_row(edit rows) { return [] }
-  rows.row.map(column_name)
+fn broken_csv(line: Size, kind: csv.ErrorKind) -> Mistake {
+  Mistake { message: "line {line} of the file: {kind.message()}" }
 }
 
 // Pasted text may have zero-width and no-break spaces, which the editor can't see.
@@ -136,7 +132,7 @@ fn column_name(written: Str) -> Text {
 
 // Skips empty rows, which a spreadsheet saves as lines of commas.
 fn next_filled_row(edit rows: csv.Reader) -> Bool {
-  while rows.next() {
+  while (rows.next() catch e { fail broken_csv(e.line, e.kind) }) {
     if not rows.row.all(value => value.is_blank()) { return true }
   }
 

@@ -1,10 +1,22 @@
 // Says what the rows of the editor's files mean, as marks, chapters or rulings.
 import ./chapters { Ceiling, Chapter, Contents }
-import ./csv_file { Row, cell, each_row }
+import ./csv_file { Columns, CsvFile, Row, cell }
 import ./marks { Marks, Place }
 import ./mistakes { Mistake }
 import ./numerals
 import ./rulings { Entry, Ruling, Rulings }
+
+const place_columns = Columns { needed: ["page", "line"] }
+
+const chapter_columns = Columns {
+  needed: ["chapter", "first_page", "last_page"],
+  optional: ["ceiling"],
+}
+
+const ruling_columns = Columns {
+  needed: ["page", "line", "ruling"],
+  optional: ["to_page", "to_line"],
+}
 
 fn digits(row: Row, column: Str) -> Str {
   text = cell(row, column)
@@ -35,10 +47,15 @@ fn own_ceiling(row: Row) -> Ceiling {
 
 // Reads a reader's marks, or the planted errors. A place that's repeated counts once.
 pub fn places(text: Str) -> Set<Place> {
-  var all = Set<Place>()
+  file = CsvFile.of(text, place_columns)
 
   // A sheet of rulings that was taken for a reader would second every doubtful mark.
-  each_row(text, ["page", "line"], [], row => { all.add(place(row)) }, refuses_rulings: true)
+  if file.heading.has("ruling") {
+    fail Mistake { message: "it has a column called ruling, so it can only be given to --rulings" }
+  }
+
+  var all = Set<Place>()
+  file.each_row(row => { all.add(place(row)) })
   all
 }
 
@@ -51,8 +68,6 @@ fn place(row: Row) -> Place {
   Place { page: number(row, "page"), line: number(row, "line") }
 }
 
-const chapter_columns: [Str; 3] = ["chapter", "first_page", "last_page"]
-
 pub data ChapterList { contents: Contents, may_misspell_ceiling: Bool }
 
 // Reads the list of chapters. One with no ceiling of its own gets `usual_ceiling`.
@@ -61,16 +76,16 @@ pub fn chapter_list(text: Str, usual_ceiling: Ceiling?) -> ChapterList {
   claim before chapter(_, usual) { usual == usual_ceiling }
   claim before Contents.add(_, added) { last chapter returned read and read == added }
 
-  var all = Contents.new(), may_misspell_ceiling = false
-  each_row(text, chapter_columns, ["ceiling"], row => {
-    may_misspell_ceiling = has_other_name_but_no_ceiling(row.names)
+  file = CsvFile.of(text, chapter_columns)
+  var all = Contents.new()
+  file.each_row(row => {
     all.add(chapter(row, usual_ceiling)) catch chapters.SharedPage(e) {
       fail Mistake { message: "page {e.page} is already in the chapter \"{e.earlier_title}\"" }
     }
   })
 
   if all.chapters.is_empty() { fail Mistake { message: "there are no chapters" } }
-  ChapterList { contents: all, may_misspell_ceiling }
+  ChapterList { contents: all, may_misspell_ceiling: has_other_name_but_no_ceiling(file.heading) }
 }
 
 // Spellings aren't guessed at, so any name that isn't read could have been meant as "ceiling".
@@ -114,7 +129,7 @@ pub fn rulings_on(text: Str, marks: Marks) -> Rulings {
   }
 
   var entries = List<Entry>()
-  each_row(text, ["page", "line", "ruling"], ["to_page", "to_line"], row => {
+  CsvFile.of(text, ruling_columns).each_row(row => {
     if entry(row) is some(read) { entries.push(read) }
   })
 
