@@ -2,7 +2,8 @@
 import cli
 import io
 import system
-import ./chapters { Ceiling, Contents }
+import ./chapters { Contents }
+import ./command_line { Options }
 import ./input { ChapterList }
 import ./marks { Marks, Place }
 import ./mistakes { Mistake }
@@ -10,47 +11,11 @@ import ./queries
 import ./report
 import ./review
 import ./rulings { Rulings }
-import ./standard { Confidence, Standard }
-
-// Gives the odds for how many errors the proofreaders have left in a book.
-data Options {
-  readers: Readers,     // each reader's marks, as CSV with the columns page and line
-  planted: cli.File?,   // the errors that were planted on purpose, in the same form
-  chapters: cli.File?,  // CSV with the columns chapter, first_page, last_page and perhaps ceiling
-  // CSV with the columns page, line, ruling (stet, move or keep) and perhaps to_page and to_line
-  rulings: cli.File?,
-  // the most errors that a chapter could have, found or not, apart from planted ones
-  ceiling: Ceiling?,
-  allow: Size = 0,  // how many errors may remain in a chapter
-  confidence: Confidence = standard.usual_confidence,  // how sure that has to be
-  all: Bool,  // give every number remaining its own row, however unlikely it is
-  fractions: Bool,  // show chances as exact fractions, not as percentages rounded down
-  // print only the end of the report, with the verdicts and whole percents, rounded down
-  brief: Bool,
-  queries: Bool,  // print no report, but a sheet of the doubtful marks to fill in for --rulings
-}
-
-type Readers = List<cli.File> where it.size > 0
-
-Options is cli.Cli {
-  readers as "MARKS",
-  planted as "--planted FILE",
-  chapters as "--chapters FILE",
-  rulings as "--rulings FILE",
-  ceiling as "--ceiling N",
-  allow as "--allow N",
-  confidence as "--confidence PERCENT"
-}
+import ./standard { Standard }
 
 const read_again: u8 = 1
 const bad_input: u8 = 2
 const lost_output: u8 = 3
-
-// For a number that's too long for an Int, the library's message leaves out the limit.
-fn with_ceiling_limit(e: cli.Error) -> cli.Error {
-  if e.reason is not :invalid or "{e.name}" != "--ceiling" { return e }
-  cli.invalid("typos", "--ceiling must be 0 to {chapters.highest_ceiling}")
-}
 
 fn read_text(file: cli.File) -> Text {
   io.read_text(file.path()) catch e { fail Mistake { message: e.unquoted() } }
@@ -75,31 +40,6 @@ fn refuse_repeats(files: [cli.File]) {
       }
     }
   }
-}
-
-// The shell turns `--planted plant?.csv` into several names, and all but the first would be
-// readers. Options doesn't keep where each name stood, so this goes by the words as typed.
-fn refuse_second_planted_file(options: Options) {
-  names = names_after_planted_file(Env.args().map(word => "{word}"))
-  if 0 < names.size < options.readers.size {
-    fail Mistake {
-      message: "{names[0]} comes straight after the planted file, but planted errors have to be in "
-        + "one file. If it's a reader's, name all the readers side by side",
-    }
-  }
-}
-
-// The names that follow the planted file's, up to the next option or `--`.
-fn names_after_planted_file(words: [Text]) -> [Text] {
-  for at, word in words {
-    if word == "--" { break }
-    if word.starts_with("--planted=") or (at > 0 and words[at - 1] == "--planted") {
-      rest = words[at + 1..]
-      return rest[..rest.find_where(next => next.starts_with("-")) else rest.size]
-    }
-  }
-
-  []
 }
 
 spec fn was_read_from(file: cli.File, places: Set<Place>) -> Bool {
@@ -177,19 +117,17 @@ fn read_contents(options: Options) -> ChapterList {
 
 data Outcome { text: Text, warnings: List<Text> = [], needs_another_pass: Bool = false }
 
-fn Options.names(self) -> List<Text> { @readers.map(file => Text(file.text())) }
-
 fn list_queries(options: Options) -> Outcome {
   given = read_marks(options)
   listed = queries.list(given, read_rulings(options, given))
-  Outcome { text: report.sheet(options.names(), given, listed) }
+  Outcome { text: report.sheet(options.reader_names(), given, listed) }
 }
 
 fn judge_book(options: Options) -> Outcome {
   ChapterList { contents, may_misspell_ceiling } = read_contents(options)
   given = read_marks(options)
   decided = read_rulings(options, given)
-  names = options.names()
+  names = options.reader_names()
 
   // Rulings can make honest readers alike, so copies are looked for in the files as given.
   var warnings = report.warnings(names, given)
@@ -305,19 +243,16 @@ fn main() -> u8 {
   // Any other exit has a cause, so a sound book always gets its report.
   claim result <= 1
     or cli.read<Options> failed _
-    or refuse_second_planted_file failed _
+    or command_line.refuse_second_planted_file failed _
     or read_contents failed _
     or read_marks failed _
     or read_rulings failed _
     or review.review_book failed _
     or io.write_stdout failed _
 
-  options = cli.read<Options>("typos", reject_repeats: true) catch e {
-    return cli.report(with_ceiling_limit(e))
-  }
-
+  options = command_line.read() catch e { return cli.report(e) }
   outcome = {
-    refuse_second_planted_file(options)
+    command_line.refuse_second_planted_file(options)
     if options.queries { list_queries(options) } else { judge_book(options) }
   } catch e {
     return io.report(bad_input, "typos: {system.unquoted_line(e.message)}")
