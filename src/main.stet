@@ -1,12 +1,12 @@
-// Reads the editor's files and options, and prints the report or a sheet of queries.
+// Runs the command, which prints the report or a sheet of queries.
 import cli
 import io
 import system
-import ./chapters { Contents }
+import ./book_files { read_contents, read_marks, read_rulings }
 import ./command_line { Options }
 import ./input { ChapterList }
-import ./marks { Marks, Place }
-import ./mistakes { Mistake }
+import ./marks { Marks }
+import ./mistakes
 import ./queries
 import ./report
 import ./review
@@ -16,104 +16,6 @@ import ./standard { Standard }
 const read_again: u8 = 1
 const bad_input: u8 = 2
 const lost_output: u8 = 3
-
-fn read_text(file: cli.File) -> Text {
-  io.read_text(file.path()) catch e { fail Mistake { message: e.unquoted() } }
-}
-
-fn read_places(file: cli.File) -> Set<Place> {
-  text = read_text(file)
-  input.places(text) catch e { fail e.in_file(file.text()) }
-}
-
-// A file that's given twice would look like two readers in perfect agreement, or like a reader who
-// caught every planted error.
-fn refuse_repeats(files: [cli.File]) {
-  for at, file in files {
-    for earlier in files[..at] {
-      is_repeat = io.is_same_file(earlier.path(), file.path()) catch e {
-        fail Mistake { message: e.unquoted() }
-      }
-
-      if is_repeat {
-        fail Mistake { message: "{earlier.text()} and {file.text()} are the same file" }
-      }
-    }
-  }
-}
-
-spec fn was_read_from(file: cli.File, places: Set<Place>) -> Bool {
-  any read_places(given) returned read { identical(given, file) and identical(read, places) }
-}
-
-fn read_marks(options: Options) -> Marks {
-  // No file is left out or put in another's place, so planted errors stay planted.
-  claim if succeeds {
-    result.readers.size == options.readers.size and every at in 0..options.readers.size {
-      was_read_from(options.readers[at], result.readers[at])
-    }
-  }
-
-  claim if succeeds {
-    if options.planted is some(file) {
-      was_read_from(file, result.planted)
-    } else {
-      result.planted.is_empty()
-    }
-  }
-
-  var files: List<cli.File> = copy options.readers
-  if options.planted is some(file) { files.push(file) }
-  refuse_repeats(files)
-  Marks {
-    readers: options.readers.map(file => read_places(file)),
-    planted: if options.planted is some(file) { read_places(file) } else { Set() },
-  }
-}
-
-fn read_rulings(options: Options, marks: Marks) -> Rulings {
-  claim if options.rulings is none {
-    succeeds and every place: Place { result.on(place) is none }
-  }
-
-  claim if options.rulings is some(file) and succeeds {
-    any read_text(given) returned text {
-      identical(given, file) and any input.rulings_on(parsed, checked) returned read {
-        parsed == text and identical(checked, marks) and identical(read, result)
-      }
-    }
-  }
-
-  file = options.rulings else return Rulings.empty()
-  text = read_text(file)
-  input.rulings_on(text, marks) catch e { fail e.in_file(file.text()) }
-}
-
-fn read_contents(options: Options) -> ChapterList {
-  claim if options.chapters is none {
-    if options.ceiling is some(ceiling) {
-      succeeds and result.contents.is_undivided(ceiling)
-    } else {
-      fails
-    }
-  }
-
-  claim if options.chapters is not none and succeeds {
-    any input.chapter_list(_, usual_ceiling) returned read {
-      usual_ceiling == options.ceiling and read == result
-    }
-  }
-
-  file = options.chapters else {
-    ceiling = options.ceiling
-      else fail Mistake { message: "--ceiling is needed, or --chapters with a ceiling for each" }
-
-    return ChapterList { contents: Contents.undivided(ceiling), may_misspell_ceiling: false }
-  }
-
-  text = read_text(file)
-  input.chapter_list(text, options.ceiling) catch e { fail e.in_file(file.text()) }
-}
 
 data Outcome { text: Text, warnings: List<Text> = [], needs_another_pass: Bool = false }
 
