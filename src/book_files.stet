@@ -1,7 +1,7 @@
 // Reads the files that the command line names.
 import cli
 import io
-import ./chapters { Contents }
+import ./chapters { Ceiling, Contents }
 import ./command_line { Options }
 import ./input { ChapterList }
 import ./marks { Marks, Place }
@@ -82,27 +82,34 @@ pub fn read_rulings(options: Options, marks: Marks) -> Rulings {
   parse_file(file, text => input.rulings_on(text, marks))
 }
 
-pub fn read_contents(options: Options) -> ChapterList {
-  claim if options.chapters is none {
-    if options.ceiling is some(ceiling) {
-      succeeds and result.contents.is_undivided(ceiling)
-    } else {
-      fails
-    }
-  }
+pub data ChaptersFile { name: Text, list: ChapterList }
 
-  claim if options.chapters is not none and succeeds {
+// Returns none if the book has no list of chapters.
+pub fn read_chapters(options: Options) -> ChaptersFile? {
+  claim (options.chapters is none) == (succeeds and result is none)
+  claim if succeeds and result is some(file) {
     any input.chapter_list(_, usual_ceiling) returned read {
-      usual_ceiling == options.ceiling and read == result
+      usual_ceiling == options.ceiling and read == file.list
     }
   }
 
-  file = options.chapters else {
-    ceiling = options.ceiling
-      else fail Mistake { message: "--ceiling is needed, or --chapters with a ceiling for each" }
+  file = try options.chapters
+  list = parse_file(file, text => input.chapter_list(text, options.ceiling))
+  ChaptersFile { name: file.text(), list }
+}
 
-    return ChapterList { contents: Contents.undivided(ceiling), may_misspell_ceiling: false }
+// A book with no list of chapters is weighed as one, under the usual ceiling.
+pub fn contents_of(chapters_file: ChaptersFile?, usual_ceiling: Ceiling?) -> Contents {
+  claim if chapters_file is some(file) {
+    succeeds and result == file.list.contents
+  } else if usual_ceiling is some(ceiling) {
+    succeeds and result.is_undivided(ceiling)
+  } else {
+    fails
   }
 
-  parse_file(file, text => input.chapter_list(text, options.ceiling))
+  if chapters_file is some(file) { return file.list.contents }
+  ceiling = usual_ceiling
+    else fail Mistake { message: "--ceiling is needed, or --chapters with a ceiling for each" }
+  Contents.undivided(ceiling)
 }

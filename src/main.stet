@@ -2,9 +2,9 @@
 import cli
 import io
 import system
-import ./book_files { read_contents, read_marks, read_rulings }
+import ./book_files { contents_of, read_chapters, read_marks, read_rulings }
+import ./chapters { Contents }
 import ./command_line { Options }
-import ./input { ChapterList }
 import ./marks { Marks }
 import ./mistakes
 import ./queries
@@ -26,15 +26,16 @@ fn list_queries(options: Options) -> Outcome {
 }
 
 fn judge_book(options: Options) -> Outcome {
-  ChapterList { contents, may_misspell_ceiling } = read_contents(options)
+  chapters_file = read_chapters(options)
+  contents = contents_of(chapters_file, options.ceiling)
   given = read_marks(options)
   decided = read_rulings(options, given)
   names = options.reader_names()
 
   // Rulings can make honest readers alike, so copies are looked for in the files as given.
   var warnings = report.warnings(names, given)
-  if may_misspell_ceiling and options.chapters is some(file) {
-    warnings.push(report.ceiling_warning(file.text()))
+  if chapters_file is some(file) and file.list.may_misspell_ceiling {
+    warnings.push(report.ceiling_warning(file.name))
   }
 
   listed = if options.rulings is none { none } else { queries.list(given, decided) }
@@ -72,6 +73,15 @@ spec fn were_read(options: Options, marks: Marks, decided: Rulings) -> Bool {
     }
 }
 
+// These are the chapters in the file that the command line names, or else the whole book.
+spec fn is_divided_as_asked(options: Options, contents: Contents) -> Bool {
+  any read_chapters(given) returned read {
+    given == options and any contents_of(file, ceiling) returned divided {
+      file == read and ceiling == options.ceiling and divided == contents
+    }
+  }
+}
+
 // The command line was accepted, and `is_sheet` says whether it has --queries.
 spec fn was_asked_for(is_sheet: Bool) -> Bool {
   any cli.read<Options>(_, _, _, _, _) returned options { options.queries == is_sheet }
@@ -87,9 +97,7 @@ fn main() -> u8 {
         and any Rulings.apply(decided, read) returned ruled {
           were_read(options, read, decided) and identical(ruled, marks)
         }
-        and any read_contents(given) returned read {
-          given == options and read.contents == contents
-        }
+        and is_divided_as_asked(options, contents)
     }
   }
 
@@ -139,14 +147,18 @@ fn main() -> u8 {
 
   // A sheet needs no chapters or ceiling, and 0 means that all of it was printed.
   claim if was_asked_for(is_sheet: true) {
-    read_contents never called and result != 1 and (result == 0) == (io.write_stdout returned _)
+    read_chapters never called
+      and contents_of never called
+      and result != 1
+      and (result == 0) == (io.write_stdout returned _)
   }
 
   // Any other exit has a cause, so a sound book always gets its report.
   claim result <= 1
     or cli.read<Options> failed _
     or command_line.refuse_second_planted_file failed _
-    or read_contents failed _
+    or read_chapters failed _
+    or contents_of failed _
     or read_marks failed _
     or read_rulings failed _
     or review.review_book failed _
