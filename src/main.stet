@@ -11,7 +11,9 @@ import ./queries
 import ./report
 import ./review
 import ./rulings { Rulings }
+import ./sheet
 import ./standard { Standard }
+import ./warnings
 
 const read_again: u8 = 1
 const bad_input: u8 = 2
@@ -22,7 +24,7 @@ data Outcome { text: Text, warnings: List<Text> = [], needs_another_pass: Bool =
 fn list_queries(options: Options) -> Outcome {
   given = read_marks(options)
   listed = queries.list(given, read_rulings(options, given))
-  Outcome { text: report.sheet(options.reader_names(), given, listed) }
+  Outcome { text: sheet.write(options.reader_names(), given, listed) }
 }
 
 fn judge_book(options: Options) -> Outcome {
@@ -31,13 +33,7 @@ fn judge_book(options: Options) -> Outcome {
   given = read_marks(options)
   decided = read_rulings(options, given)
   names = options.reader_names()
-
-  // Rulings can make honest readers alike, so copies are looked for in the files as given.
-  var warnings = report.warnings(names, given)
-  if chapters_file is some(file) and file.list.may_misspell_ceiling {
-    warnings.push(report.ceiling_warning(file.name))
-  }
-
+  cautions = warnings.list(names, given, chapters_file)
   listed = if options.rulings is none { none } else { queries.list(given, decided) }
   marks = decided.apply(given)
   required = Standard { allowed: options.allow, confidence: options.confidence }
@@ -53,7 +49,7 @@ fn judge_book(options: Options) -> Outcome {
 
   Outcome {
     text: report.write(names, reviews, listed, required, style),
-    warnings,
+    warnings: cautions,
     needs_another_pass: not review.to_read_again(reviews).is_empty(),
   }
 }
@@ -120,18 +116,18 @@ fn main() -> u8 {
     any cli.read<Options>(_, _, _, _, _) returned options { were_read(options, marks, decided) }
   }
 
-  claim before report.sheet(_, _, listed) {
+  claim before sheet.write(_, _, listed) {
     any queries.list(_, _) returned all { all == listed }
   }
 
-  claim before report.warnings(_, marks) {
+  claim before warnings.list(_, marks, _) {
     any read_marks(_) returned read { identical(read, marks) }
   }
 
   // Just one of the report and the sheet is printed, whichever was asked for.
   claim before io.write_stdout(printed) {
     if was_asked_for(is_sheet: true) {
-      any report.sheet(_, _, _) returned text { printed == text }
+      any sheet.write(_, _, _) returned text { printed == text }
     } else {
       any report.write(_, _, _, _, _) returned text { printed == text }
     }

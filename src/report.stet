@@ -1,4 +1,4 @@
-// Words the results for the editor.
+// Words the report, in full or in brief.
 import printf
 import unicode
 import ./bands { Band }
@@ -83,55 +83,6 @@ fn missed_line(missed: [Place]) -> Text {
 }
 
 fn list_places(places: [Place]) -> Text { places.map(place => "{place}").join(", ") }
-
-// A copy of one reader's file looks like a second reader who agrees on everything.
-pub fn warnings(names: [Text], marks: Marks) -> List<Text> {
-  var all = List<Text>()
-  for reader, name in names {
-    twin = marks.first_twin(reader) else continue
-    all.push(printf.replace_control_chars("{name} has the same marks as {names[twin]}"))
-  }
-
-  all
-}
-
-pub fn ceiling_warning(chapters_file: Str) -> Text {
-  name = printf.replace_control_chars(chapters_file)
-  "{name} has no ceiling column, so --ceiling is used for every chapter"
-}
-
-// The queries as CSV, for the editor to fill in. `given` has the marks as they are in the files.
-pub fn sheet(names: [Text], given: Marks, queries: [Query]) -> Text {
-  shown = names.map(name => printf.replace_control_chars(name))
-  var text = "page,line,ruling,to_page,to_line,marked_by\n"
-  for query in queries {
-    place = query.place
-    text.add("{place.page},{place.line},{ruling_cells(query)},{marked_by(shown, given, place)}\n")
-  }
-
-  text
-}
-
-// The columns ruling, to_page and to_line.
-fn ruling_cells(query: Query) -> Text {
-  match query.status {
-    :ruled(:stet) => "stet,,"
-    :ruled(:move(to)) => "move,{to.page},{to.line}"
-    :ruled(:keep) => "keep,,"
-    :undecided(some(to)) => ",{to.page},{to.line}"
-    :undecided(none) => ",,"
-  }
-}
-
-fn marked_by(names: [Text], given: Marks, place: Place) -> Text {
-  var finders = List<Str>()
-  for at, reader in given.readers {
-    if reader.has(place) { finders.push(names[at]) }
-  }
-
-  cell = finders.join(" + ")
-  if cell.has(',') or cell.has('"') { "\"{cell.replace("\"", "\"\"")}\"" } else { cell }
-}
 
 fn details(names: [Text], reviewed: Review, style: Style) -> Text {
   [
