@@ -17,7 +17,9 @@ const bar_length = 40
 pub data Style {
   lists_all: Bool,        // whether even the least likely numbers get a row each
   shows_fractions: Bool,  // in place of percentages
-  is_brief: Bool,         // whether only the end is printed, in whole percents
+  // Whether each chapter's details give way to one line of the planted errors that were missed,
+  // and percentages are whole.
+  is_brief: Bool,
 }
 
 // The text is the chance, either exactly or rounded down.
@@ -57,16 +59,21 @@ pub fn write(
     }
   }
 
-  progress = if queries is some(listed) { rulings_line(listed) + "\n\n" } else { "" }
-  missed = if style.is_brief { missed_line(review.missed_plants(reviews)) } else { "" }
-  ending = [
-    "{progress}{missed}Standard: a chance of at least {standard.confidence} that {goal(standard)}.\n",
-    summary(reviews, style),
-    recommendation(reviews),
-  ].join("\n")
+  // Each paragraph ends with a line break, so joining them leaves an empty line between.
+  var paragraphs = List<Text>()
+  if not style.is_brief {
+    paragraphs = reviews.map(reviewed => details(names, reviewed, style))
+  }
 
-  if style.is_brief { return ending }
-  reviews.map(reviewed => details(names, reviewed, style)).join("\n") + "\n" + ending
+  if queries is some(listed) { paragraphs.push(rulings_line(listed)) }
+  if style.is_brief and missed_line(review.missed_plants(reviews)) is some(line) {
+    paragraphs.push(line)
+  }
+
+  paragraphs.push(standard_line(standard))
+  paragraphs.push(summary(reviews, style))
+  paragraphs.push(recommendation(reviews))
+  paragraphs.join("\n")
 }
 
 fn rulings_line(queries: [Query]) -> Text {
@@ -74,15 +81,27 @@ fn rulings_line(queries: [Query]) -> Text {
   moved = queries.count(query => query.status is :ruled(:move(_))).with_commas()
   kept = queries.count(query => query.status is :ruled(:keep)).with_commas()
   undecided = queries.count(query => query.status is :undecided(_)).with_commas()
-  "Rulings: {dropped} stet, {moved} move, {kept} keep, {undecided} undecided"
+  "Rulings: {dropped} stet, {moved} move, {kept} keep, {undecided} undecided\n"
 }
 
 // A brief report has no details of each chapter, where these would be listed.
-fn missed_line(missed: [Place]) -> Text {
-  if missed.is_empty() { "" } else { "Planted and missed: {list_places(missed)}\n\n" }
+fn missed_line(missed: [Place]) -> Text? {
+  if missed.is_empty() { none } else { "Planted and missed: {list_places(missed)}\n" }
 }
 
 fn list_places(places: [Place]) -> Text { places.map(place => "{place}").join(", ") }
+
+fn standard_line(standard: Standard) -> Text {
+  "Standard: a chance of at least {standard.confidence} that {goal(standard)}.\n"
+}
+
+fn goal(standard: Standard) -> Text {
+  match standard.allowed {
+    0 => "no errors remain"
+    1 => "at most 1 error remains"
+    else => "at most {standard.allowed.with_commas()} errors remain"
+  }
+}
 
 fn details(names: [Text], reviewed: Review, style: Style) -> Text {
   [
@@ -179,14 +198,6 @@ fn recommendation(reviews: [Review]) -> Text {
   again = review.to_read_again(reviews)
   if again.is_empty() { return "No further pass is needed.\n" }
   "Read again: {again.map(title_and_pages).join("; ")}\n"
-}
-
-fn goal(standard: Standard) -> Text {
-  match standard.allowed {
-    0 => "no errors remain"
-    1 => "at most 1 error remains"
-    else => "at most {standard.allowed.with_commas()} errors remain"
-  }
 }
 
 fn findings(names: [Text], marks: Marks, odds: Odds) -> Text {
