@@ -1,7 +1,5 @@
 // Divides a book's marks among its chapters.
-import ./marks { Marks, Place }
-
-const last_possible_page: Size = 1 << 56
+import ./marks { Marks, Place, highest_page_or_line }
 
 // The time to weigh a chapter grows with the square of its ceiling.
 pub const highest_ceiling = 100_000
@@ -21,7 +19,9 @@ pub fn Chapter.has(self, page: Size) -> Bool {
   @first_page <= page <= @last_page
 }
 
-pub fn Chapter.is_whole_book(self) -> Bool { @first_page == 0 and @last_page == last_possible_page }
+pub fn Chapter.is_whole_book(self) -> Bool {
+  @first_page == 0 and @last_page == highest_page_or_line
+}
 
 pub fn Chapter.share(self, marks: Marks) -> Marks {
   claim result.readers.size == marks.readers.size
@@ -63,7 +63,7 @@ pub fn Contents.undivided(ceiling: Ceiling) -> Contents {
 
   Contents {
     chapters: [
-      Chapter { title: "Whole book", first_page: 0, last_page: last_possible_page, ceiling },
+      Chapter { title: "Whole book", first_page: 0, last_page: highest_page_or_line, ceiling },
     ],
   }
 }

@@ -1,7 +1,7 @@
 // Says what the rows of the editor's files mean, as marks, chapters or rulings.
 import ./chapters { Ceiling, Chapter, Contents }
 import ./csv_file { Columns, CsvFile, Row, cell }
-import ./marks { Marks, Place }
+import ./marks { Marks, Place, highest_page_or_line }
 import ./mistakes { Mistake }
 import ./numerals
 import ./rulings { Entry, Ruling, Rulings }
@@ -29,7 +29,8 @@ fn digits(row: Row, column: Str) -> Str {
 
 fn number(row: Row, column: Str) -> Size {
   spec typed = cell(row, column)
-  claim succeeds == (numerals.is_digits(typed) and value_of_digits(typed, 10) <= 1 << 56)
+  claim succeeds
+    == (numerals.is_digits(typed) and value_of_digits(typed, 10) <= highest_page_or_line)
   claim if succeeds { result == value_of_digits(typed, 10) }
 
   too_large = Mistake { message: "{column} is too large" }

@@ -1,8 +1,15 @@
 // Matches the readers' marks with each other, and with the planted errors.
 import ./odds { Tally }
 
+// The highest page or line that a file can name. It's no rule of ours, but the most that a Size
+// holds.
+pub const highest_page_or_line = Size.largest()
+
 // Marks at the same place are taken to be the same error.
 pub data Place { page: Size, line: Size }
+
+// This is the order of the book. It follows the fields, so it's by page and then by line.
+pub Place is Ordered
 
 pub Place is Shown {
   fn text(self) -> Text { "page {@page} line {@line}" }
@@ -54,7 +61,7 @@ pub fn Marks.missed_plants(self) -> List<Place> {
     (@finders(place) == 0) == not @readers.any(reader => reader.has(place))
   }
 
-  missed.sorted_by(place => (place.page, place.line))
+  missed.sorted()
 }
 
 // The first earlier reader with just the same marks as this one, whose file this may be a copy of.

@@ -61,7 +61,7 @@ pub fn list(given: Marks, decided: Rulings) -> List<Query> {
 
   ruled = decided.apply(given)
   all = given.marked().filter_map(place => query_at(place, decided, ruled))
-  all.sorted_by(query => (query.place.page, query.place.line))
+  all.sorted_by(query => query.place)
 }
 
 fn query_at(place: Place, decided: Rulings, ruled: Marks) -> Query? {

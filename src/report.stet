@@ -54,7 +54,7 @@ pub fn write(
 
   // A brief report's line of missed plants is made from all of them too.
   claim if style.is_brief {
-    any review.missed_plants(listed) returned missed {
+    any review.missed_in_any_chapter(listed) returned missed {
       identical(listed, reviews) and any missed_line(shown) returned _ { shown == missed }
     }
   }
@@ -66,7 +66,7 @@ pub fn write(
   }
 
   if queries is some(listed) { paragraphs.push(rulings_line(listed)) }
-  if style.is_brief and missed_line(review.missed_plants(reviews)) is some(line) {
+  if style.is_brief and missed_line(review.missed_in_any_chapter(reviews)) is some(line) {
     paragraphs.push(line)
   }
 

@@ -91,7 +91,7 @@ pub fn to_read_again(reviews: [Review]) -> List<Chapter> {
 }
 
 // The planted errors that nobody marked, in the order of the book, whatever the chapters' order.
-pub fn missed_plants(reviews: [Review]) -> List<Place> {
+pub fn missed_in_any_chapter(reviews: [Review]) -> List<Place> {
   claim every place: Place {
     result.has(place) == reviews.any(review => review.marks.missed_plants().has(place))
   }
@@ -101,7 +101,7 @@ pub fn missed_plants(reviews: [Review]) -> List<Place> {
   }
 
   missed = reviews.flat_map(review => review.marks.missed_plants())
-  missed.sorted_by(place => (place.page, place.line))
+  missed.sorted()
 }
 
 // Dividing a book into chapters hides no planted error that's still in it, and adds none.
@@ -114,7 +114,7 @@ pub proof fn no_missed_plant_is_hidden(
   require contents.find_stray(marks.planted) is none, reviews.size == contents.chapters.size
   require every at in 0..reviews.size { reviews[at].is_of(marks, contents.chapters[at], standard) }
   claim every place: Place {
-    missed_plants(reviews).has(place)
+    missed_in_any_chapter(reviews).has(place)
       == (marks.planted.has(place) and not marks.readers.any(reader => reader.has(place)))
   }
 }
