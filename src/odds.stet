@@ -81,7 +81,7 @@ pub type Odds {
     and @expected.denominator == @total_weight
   claim @expected.numerator.value() <= @most_remaining * @expected.denominator.value()
 
-pub data CeilingTooLow { ceiling: Size, found: Size }
+pub data CeilingTooLow { found: Size }
 
 pub fn weigh(tally: Tally, ceiling: Size) -> Odds {
   claim fails == (ceiling < tally.found)
@@ -92,8 +92,7 @@ pub fn weigh(tally: Tally, ceiling: Size) -> Odds {
     result.tally == tally and tally.found + result.most_remaining == ceiling
   }
 
-  most_remaining = Size.of(ceiling - tally.found)
-    else fail CeilingTooLow { ceiling, found: tally.found }
+  most_remaining = Size.of(ceiling - tally.found) else fail CeilingTooLow { found: tally.found }
   first_weight = least_first_weight(tally, most_remaining)
   var row = first_row(tally, first_weight), weighted_sum = nat(0)
   while row.remaining < most_remaining {

@@ -26,7 +26,7 @@ test "a lone reader, or readers who found nothing, leave every total equally lik
 test "the ceiling can equal the number found, but can't be below it" {
   tally = Tally { found: 3, planted: 1, catches: [2, 3] }
   expect every_chance(tally, 3).map(row => row.exactly.percent()) == ["100.00%"]
-  expect weigh(tally, 2) fails CeilingTooLow { ceiling: 2, found: 3 }
+  expect weigh(tally, 2) fails CeilingTooLow { found: 3 }
 }
 
 // The model below uses no formula. A reader's finds are the bits of a number, whose lowest bits are
