@@ -1,14 +1,71 @@
 # Typos Still in the Book
 
-When two proofreaders find mostly the same errors, few are probably left. `typos` weighs the overlap
+`typos` is a command for an editor who has to decide whether a book needs another proofreading. When
+two proofreaders find mostly the same errors, few are probably left. `typos` weighs the overlap
 between their marks, prints the exact odds for how many errors remain, and says which chapters to
 read again.
+
+## Weighing a book
+Give it one CSV file for each reader, with the page and the line of each error that they marked.
+Marks on the same line of the same page are one error, and marks on different lines are different
+errors. example/ann.csv begins like this:
+
+    page,line
+    1,11
+    2,3
+    2,15
+
+If you planted errors on purpose to test the readers, list them in the same way. To get a verdict on
+each chapter, list the chapters too, as example/chapters.csv does:
+
+    chapter,first_page,last_page,ceiling
+    The Harbor,1,14,30
+    The Storm,15,30,20
+
+A chapter's *ceiling* is the most errors that it could have, found or not, apart from planted ones.
+With little overlap the odds lean on the ceiling, so set it generously.
+
+Then choose your *standard*. This run asks for a chance of at least 90% that at most 1 error remains
+in a chapter. Run it from the project's folder:
 
     stet build -o tmp/typos
     tmp/typos example/ann.csv example/bob.csv --planted example/planted.csv \
       --chapters example/chapters.csv --allow 1 --confidence 90%
 
-That prints a table of chances for each chapter, and then:
+It prints:
+
+    == The Harbor (pages 1-14) ==
+    Marks: example/ann.csv 12, example/bob.csv 11
+    Found: 10 errors of at most 30, 9 by more than one reader
+    Planted: 2, 2 caught
+
+    Remaining  Chance  Or fewer
+            0  86.06%    86.06%  ##################################
+            1  11.20%    97.27%  ####
+            2   2.05%    99.33%
+            3   0.47%    99.80%
+            4   0.13%    99.93%
+            5   0.04%    99.97%
+            6   0.01%    99.99%
+         7-20  <0.01%   100.00%
+
+    == The Storm (pages 15-30) ==
+    Marks: example/ann.csv 8, example/bob.csv 8
+    Found: 10 errors of at most 20, 4 by more than one reader
+    Planted: 2, 1 caught (missed: page 23 line 28)
+
+    Remaining  Chance  Or fewer
+            0   8.08%     8.08%  ###
+            1  13.16%    21.25%  #####
+            2  14.50%    35.75%  #####
+            3  13.68%    49.44%  #####
+            4  11.97%    61.42%  ####
+            5  10.07%    71.49%  ####
+            6   8.28%    79.78%  ###
+            7   6.74%    86.53%  ##
+            8   5.46%    91.99%  ##
+            9   4.42%    96.41%  #
+           10   3.58%   100.00%  #
 
     Standard: a chance of at least 90% that at most 1 error remains.
 
@@ -19,51 +76,37 @@ That prints a table of chances for each chapter, and then:
 
     Read again: The Storm (pages 15-30)
 
-To weigh the whole book as one, leave out the chapters:
+Each row of a chapter's table is a number of errors that could remain unfound. "Chance" is the
+chance that just that many remain, and the bar draws it. "Or fewer" is the chance that no more than
+that many do. Percentages are rounded down. Planted errors never count as the book's own, but those
+that nobody caught are listed, so that you can take them out.
+
+The verdict goes by "Or fewer", for the number that you allow. The Harbor has a 97.27% chance that
+at most 1 error remains, so it passes. The readers of The Storm agreed on only 4 of their 10 errors,
+and its chance is 21.25%, so it should be read again. "Expected left" is the average number
+remaining, to the nearest tenth, and has no say in the verdict.
+
+To weigh the whole book as one, give a ceiling in place of the chapters:
 
     tmp/typos example/ann.csv example/bob.csv --planted example/planted.csv --ceiling 50
 
+## Options and exit codes
 | Argument | Meaning |
 |-|-|
-| `MARKS...` | One CSV file for each reader, with the columns `page` and `line`. Marks on the same line of the same page are one error. |
-| `--planted FILE` | The errors that you planted, in the same form. The report lists those that nobody caught. |
-| `--chapters FILE` | A CSV file with the columns `chapter`, `first_page`, `last_page` and, if you like, `ceiling`. |
-| `--rulings FILE` | Your rulings on doubtful marks, with the columns `page`, `line`, `ruling` and, for a move, `to_page` and `to_line`. |
+| `MARKS...` | Gives one CSV file for each reader, with the columns `page` and `line`. |
+| `--planted FILE` | Gives the errors that you planted, in the same form. |
+| `--chapters FILE` | Gives the chapters, with the columns `chapter`, `first_page`, `last_page` and, if you like, `ceiling`. |
+| `--rulings FILE` | Gives your rulings on doubtful marks, with the columns `page`, `line`, `ruling` and, for a move, `to_page` and `to_line`. |
 | `--queries` | Prints a sheet of the doubtful marks in place of the report, for you to fill in and give to `--rulings`. |
-| `--ceiling N` | The most errors that a chapter could have, found or not, apart from planted ones. It's needed for any chapter with no ceiling of its own. No ceiling can be above 100,000. |
-| `--allow N`, `--confidence P%` | Your standard: a chance of at least P% that at most N errors remain in a chapter. The defaults are 0 and 95%. |
+| `--ceiling N` | Sets the ceiling for any chapter with none of its own, or for an undivided book, and is needed then. No ceiling can be above 100,000. |
+| `--allow N`, `--confidence P%` | Sets your standard, which is a chance of at least P% that at most N errors remain in a chapter. The defaults are 0 and 95%. |
 | `--all` | Gives every number its own row. Otherwise those at either end of a table share a row while their chances add up to less than 0.01%. |
 | `--fractions` | Shows chances as exact fractions. Otherwise they're percentages, rounded down. |
 | `--brief` | Prints only the missed planted errors and the end of the report, with its chances in whole percents, rounded down. |
 
-In the column names of every file, a no-break space counts as an ordinary space, and a zero-width
-space is ignored, so a heading may be pasted in.
-
-It exits with 0 if every chapter passes, 1 if one should be read again, 2 for a mistake in the input
-and 3 if the report couldn't be written. With `--queries` there's no verdict, so it exits with 0, 2
-or 3.
-
-Planted errors have to be in one file. The shell turns `--planted plant?.csv` into several names, and
-all but the first would be taken for readers. So if a file's name comes straight after the planted
-file's, the run is refused, with `--queries` too, unless all the readers are named right there, side
-by side. `--planted planted.csv ann.csv bob.csv` works, so **a second planted file among those names
-can't be noticed.** It's safest to name the readers first.
-
-A second copy of one reader's file could pass a chapter that only one person has read. So if a reader
-marked just the same places as an earlier one, a line on standard error says so. Good readers may
-truly agree, so they're still weighed as two, and the report and the exit code don't change.
-
-    typos: warning: copy.csv has the same marks as ann.csv
-
-Only exact copies get that warning. **An earlier save of a reader's file, a merged list of everyone's
-marks, or a reader's marks given as planted can pass an unfit book** with no warning, so check what
-`*.csv` picks up.
-
-A misspelled `ceiling` column is ignored like any other. So if the chapters' file has no `ceiling`
-column, but has a column with a name that isn't read, there's this warning, after any about copies.
-It doesn't change the report or the exit code either. An empty `ceiling` column silences it.
-
-    typos: warning: chapters.csv has no ceiling column, so --ceiling is used for every chapter
+The command exits with 0 if every chapter passes, 1 if one should be read again, 2 for a mistake in
+the input and 3 if the report couldn't be written. With `--queries` there's no verdict, so it exits
+with 0, 2 or 3.
 
 ## A brief report
 For a report that fits in an email, add `--brief`. The first command above then prints just this:
@@ -82,9 +125,9 @@ For a report that fits in an email, add `--brief`. The first command above then 
 The first line lists every planted error that nobody caught, after any rulings, by page and then
 line, so that none goes to print. If there's none, that line and the empty one are left out.
 
-A printed chance is never higher than the exact one, so 99.6% reads `99%`, and only a certainty reads
-`100%`. A chance below 1% reads `<1%`. Verdicts still go by the exact chance, so a chapter that reads
-`97%` may pass a standard of 97.25%.
+A printed chance is never higher than the exact one, so 99.6% reads `99%`, and only a certainty
+reads `100%`. A chance below 1% reads `<1%`. Verdicts still go by the exact chance, so a chapter
+that reads `97%` may pass a standard of 97.25%.
 
 With `--rulings`, the "Rulings:" line comes first, and with `--fractions`, the chances are exact
 fractions. `--all` has no effect on a brief report, and `--brief` has none on `--queries`. Refusals,
@@ -97,7 +140,7 @@ error that the others missed, and can send a sound chapter back.
 **1. Ask for a sheet** of the marks that just one reader made, apart from planted errors. That needs
 no ceiling or chapters.
 
-    tmp/typos example/ann.csv example/bob.csv --planted example/planted.csv --queries > sheet.csv
+    tmp/typos example/ann.csv example/bob.csv --planted example/planted.csv --queries > tmp/sheet.csv
 
 **2. Fill in its `ruling` column,** in any letter case. A ruling covers every reader's mark at its
 place, and you may add a row for any other place that a reader marked.
@@ -153,20 +196,50 @@ carried over. Save it under a new name, since `>` empties a file before `typos` 
 A `stet` also drops a later reader's mark at its place, and the report doesn't say so. The new sheet
 names that reader under `marked_by`.
 
-    tmp/typos example/ann.csv example/bob.csv cy.csv --planted example/planted.csv \
-      --rulings example/rulings.csv --queries > sheet2.csv
+    tmp/typos example/ann.csv example/bob.csv example/cy.csv --planted example/planted.csv \
+      --rulings example/rulings.csv --queries > tmp/sheet2.csv
 
-These are refused, with the file's name and a row at fault:
-- any other ruling, or a move without both whole numbers
-- two rulings on one place, even alike
-- a ruling on a place that no reader's file has
-- `stet` or `move` on a planted error
-- a move to a place that's itself ruled `stet` or `move`
+A sheet is refused if it has any ruling but `stet`, `move` or `keep`, or a move without both whole
+numbers. It's also refused for these four conflicts. Each refusal gives the file's name and a row at
+fault.
+- One place has two rulings, even alike.
+- A ruling is on a place that no reader's file has.
+- A planted error is ruled `stet` or `move`.
+- A move goes to a place that's itself ruled `stet` or `move`.
 
 A sheet that was taken for a reader would second every doubtful mark, so a reader's or planted file
 is refused if it has a `ruling` column.
 
-## Quotation marks and long notes
+## Mistakes to watch for
+### A second file of planted errors
+Planted errors have to be in one file. The shell turns `--planted plant?.csv` into several names,
+and all but the first would be taken for readers. So if a file's name comes straight after the
+planted file's, the run is refused, with `--queries` too, unless all the readers are named right
+there, side by side. `--planted planted.csv ann.csv bob.csv` works, so **a second planted file among
+those names can't be noticed.** It's safest to name the readers first.
+
+### Copies of a reader's marks
+A second copy of one reader's file could pass a chapter that only one person has read. So if a
+reader marked just the same places as an earlier one, a line on standard error says so. Good readers
+may truly agree, so they're still weighed as two, and the report and the exit code don't change.
+
+    typos: warning: copy.csv has the same marks as ann.csv
+
+Only exact copies get that warning. **An earlier save of a reader's file, a merged list of
+everyone's marks, or a reader's marks given as planted can pass an unfit book** with no warning, so
+check what `*.csv` picks up.
+
+### Misspelled and pasted headings
+A misspelled `ceiling` column is ignored like any other. So if the chapters' file has no `ceiling`
+column, but has a column with a name that isn't read, there's this warning, after any about copies.
+It doesn't change the report or the exit code either. An empty `ceiling` column silences it.
+
+    typos: warning: chapters.csv has no ceiling column, so --ceiling is used for every chapter
+
+In the column names of every file, a no-break space counts as an ordinary space, and a zero-width
+space is ignored, so a heading may be pasted in.
+
+### Quotation marks and long notes
 Quotation marks are read as CSV reads them, so a note between them may run over several lines. But
 two ditto marks (`"`) in a column of notes look just the same, and would swallow the rows between
 them. So a file is refused if two or more lines of one row each have enough separators to be a whole
@@ -182,11 +255,11 @@ That also refuses a few real notes, such as this one, which has two commas on ea
 To get around it, put the note on one line, or save the file with a separator that your notes don't
 use, such as tabs.
 
-The rule takes the heading as CSV reads it, so keep lone quotation marks out of the heading. One that
-is closed in an earlier column of a later line makes the heading wider than any line. If no ordinary
-row follows, that can't be told from a long heading over an empty sheet. And if the heading names the
-columns under two separators, as `page;line;see also: book, page, line` does, the rule goes by the
-one under which the rows are valid CSV.
+The rule takes the heading as CSV reads it, so keep lone quotation marks out of the heading. One
+that is closed in an earlier column of a later line makes the heading wider than any line. If no
+ordinary row follows, that can't be told from a long heading over an empty sheet. And if the heading
+names the columns under two separators, as `page;line;see also: book, page, line` does, the rule
+goes by the one under which the rows are valid CSV.
 
 ## The odds
 Say that the readers found D of the book's own errors between them, P errors were planted, and the
@@ -194,101 +267,85 @@ readers marked n1, n2, … errors of either kind. Each total N from D to the cei
 
     C(N, D) / (C(N + P, n1) × C(N + P, n2) × …)
 
-and its chance is its share of all the weights. This assumes that the readers worked apart and that
-all errors are equally visible. If some are much harder to see than others, more remain than it says.
-With little overlap the odds lean on the ceiling, so set it generously. With one reader and nothing
-planted, or with no marks at all, they come from the ceiling alone.
+and its chance is its share of all the weights. Every total starts out equally likely. This
+assumes that the readers worked apart and that all errors are equally visible. If some are much
+harder to see than others, more remain than it says. With one reader and nothing planted, or with no
+marks at all, the odds come from the ceiling alone, so even a flawless chapter may be sent back.
 
 The time grows with the square of the ceiling. For two readers, a chapter took 0.02 seconds with a
 ceiling of 10,000, and 3 seconds with 100,000, which is the limit. More readers take much longer at
 100,000: a chapter took about 15 seconds with three, and 90 with ten.
+
 Without overlap, a table has a row for nearly every number, and each row takes about 200 bytes of
-memory. With `--fractions` it takes far more, and the report can run to gigabytes: five marks under a
-ceiling of 30,000 printed 1.6 GB, in 2 minutes.
+memory. With `--fractions` it takes far more, and the report can run to gigabytes: five marks under
+a ceiling of 30,000 printed 1.6 GB, in 2 minutes.
 
 ## What's proved and what's tested
-The proofs cover the work from the marks, chapters and rulings that were read to the verdicts and the
-exit code. Of reading the files and printing the report, they cover only pieces. **Putting those
-pieces together is only tested,** even for the report's last line.
+The proofs cover the work from the marks, chapters and rulings that were read to the verdicts and
+the exit code. Of reading the files and printing the report, they cover only pieces. **Putting those
+pieces together is only tested,** even for the report's last line. The proofs are about runs that
+finish, so they don't rule out a panic, or running out of time or memory.
 
-Proved, for whatever was read:
-- **Rulings.** The book is weighed on the marks as ruled. A reader then has a place just if they
-  marked it and it isn't ruled `stet` or `move`, or one of their marks was moved there. The planted
-  errors don't change, and nobody loses one that they caught. Rulings are refused just for the last
-  four reasons in the list above. Their order changes neither that nor the marks as ruled.
-- **Queries.** The list behind the sheet has each place in the readers' files that's ruled on or
-  undecided, once and in order, and no other. Each has your ruling, or the suggestion described
-  above. If the list's rulings are given back, they're accepted, and give the same marks as before.
-- **The count.** The errors found are exactly the places that some reader has after the rulings and
-  that weren't planted, each counted once. Whenever there's a verdict, every such mark is in one
-  chapter and no other, and each chapter is weighed on just its own marks.
-- **Refusals.** After the rulings, a book is refused if and only if a mark or a planted error is in
-  no chapter, or a ceiling is below the number found.
-- **The odds.** The totals that are weighed run from the number found to the ceiling. The weights
-  are in exactly the proportions above, with nothing lost by rounding, and the chances add up to 1.
-  The expected number left is the average by those chances.
-- **The verdict.** A chapter passes if and only if its exact chance meets the standard, with or
-  without `--brief`. A standard of 100% is never met while the ceiling leaves room for too many
-  errors. The chapters to read again are just those that don't pass.
-- **Copies.** A reader is taken for a possible copy just when they have marks and an earlier reader
-  gave exactly the same ones. They're matched with the first such reader.
-- **The exit code.** Once the command line is accepted, it's 0 just when the whole report was
-  written and every chapter passes, and 1 just when it was written and some chapter doesn't. It's
-  something else only if reading or writing failed, or the rulings, the book or a name after the
-  planted file's were refused. With `--queries` it's 0 just when the whole sheet was written, and is
-  never 1.
+### What's proved
+- The book is weighed on the marks as ruled. A reader then has a place just if they marked it and it
+  isn't ruled `stet` or `move`, or one of their marks was moved there. The planted errors don't
+  change, and nobody loses one that they caught.
+- Once read, rulings are refused just if a place has two, no reader marked it, a planted error is
+  dropped or moved, or a move goes to a place that's dropped or moved. Their order changes neither
+  that nor the marks as ruled.
+- The list behind the sheet has just the marked places that are ruled on or undecided, once and in
+  order, each with your ruling or the suggestion that "Ruling on doubtful marks" describes. Giving
+  its rulings back changes no mark.
+- The errors found are just the places that some reader has and that weren't planted. Each counts
+  once, in one chapter, and each chapter is weighed on just its own marks. A book is refused just if
+  a mark or a planted error is in no chapter, or a ceiling is below the number found.
+- The totals from the number found to the ceiling are weighed exactly by the formula in "The odds".
+  Their chances add up to 1, and the expected number left is the average by those chances.
+- A chapter passes just if its exact chance meets the standard, brief report or not, and all the
+  others are to be read again. A standard of 100% is never met while the ceiling leaves room for too
+  many errors.
+- A reader is taken for a copy just if they have marks and an earlier reader gave the same ones.
+  They're matched with the first such reader.
+- Once the command line is accepted, the exit code is 0 or 1 just when the whole report was written,
+  and 0 just when every chapter passes too. Any other code means that reading or writing failed, or
+  the input was refused. With `--queries` it's 0 just when the whole sheet was written, and never 1.
 
-Proved of the pieces of reading:
-- **Your options.** The standard that decides has your `--allow`, and exactly the percentage that
-  you typed. An undivided book has every page and your `--ceiling`. The readers' files, `--planted`
-  and `--rulings` are never mixed up or left out.
-- **One row of a file.** If it's accepted, it gives the ruling and the numbers that you wrote, each
-  from the column with its name. A row of rulings is ignored just if its ruling is empty.
-- **A chapter's own ceiling** comes before `--ceiling`, and is never accepted above 100,000.
+These pieces of the reading and the printing are proved too:
+- Your `--allow`, `--confidence` and `--ceiling` are used as given, and no file of marks, planted
+  errors or rulings is left out or taken for another. An undivided book has every page. A chapter's
+  own ceiling comes before `--ceiling`, and is never accepted above 100,000.
+- A row that's accepted gives the ruling and the numbers that you wrote, each from its own column.
+  A row of rulings is ignored just if its ruling is empty.
+- The rows of chances cover each number once and in order, with its exact chance, and numbers share
+  a row only if together they're below 0.01%. A percentage is the exact chance rounded down, and a
+  fraction is exact. src/numerals.stet says what the proofs take a written number to mean.
+- The summary has a row for each chapter, in order, with its own verdict, and a row is made with the
+  right numbers. The last line asks for no further pass just if all the chapters it's given pass.
+- The list behind "Planted and missed" has just the planted errors that no reader has, in order.
 
-Proved of the pieces of the report:
-- **The rows of chances** cover each number that could remain, once and in order, with the exact
-  chances for those numbers. Numbers share a row only if together they're below 0.01%.
-- **A written chance.** A percentage is the exact chance rounded down, so it's 100% only for a
-  certainty, and 0.00% only for an impossibility. In whole percents, it's `<1%` just for a chance
-  below 1%. A fraction is the exact chance.
-- **The rows of the summary.** Brief or not, there's one for each chapter, in order, and it says
-  "passes" just if that chapter does. A row is made with the number found, the chance, and the
-  expected number to the nearest tenth.
-- **Missed planted errors.** The list behind the brief report's line has just the planted errors that
-  no reader has after the rulings, by page and then line. That it's printed, and matches the full
-  report, is only tested.
-- **The last line** says that no further pass is needed just if all the chapters that it's given pass.
+Canceling a fraction's common factor is checked on every call, and panics if it would change the
+value.
 
-The proofs are about runs that finish. They don't rule out a panic, or running out of time or memory.
-src/numerals.stet says what they take a written number to mean. Canceling a fraction's common factor
-is checked on every call, and panics if it would change the value.
+### What's only tested
+- Parsing the command line is only tested, with its defaults and limits, and its refusals of a file
+  or an option that's given twice, or of a name straight after the planted file's.
+- So is splitting a file into a heading, rows and cells, pasted or typed. The tests check that a
+  well-formed file is accepted and every row arrives unchanged, and that joined rows, or a sheet
+  that's given as marks, are refused.
+- It's only tested that each row of the report lands in its table, each table is under its chapter,
+  the last line is given every chapter, and `--all`, `--fractions` and `--brief` take effect. So is
+  the rest of the report's text, including your standard, the count of rulings, the missed planted
+  errors, the list after "Read again", and that fractions are in their lowest terms.
+- Writing the sheet as CSV and reading it back are only tested. So are printing each warning just
+  when it's due, the wording of refusals and the row that they name, and the choice of exit code 2
+  or 3.
 
-Only tested:
-- The command line: splitting it into options, their defaults and limits, and noticing a file or an
-  option that's given twice, or a name straight after the planted file's.
-- Reading a file: finding its separator, and splitting it into a heading, rows and cells. That a
-  well-formed file is accepted, and every row reaches the marks, the chapters or the rulings
-  unchanged. Refusing rows that a quotation mark may have joined, or a sheet that's given as marks.
-  That a pasted heading is read like a typed one.
-- Putting the report together: that each row lands in its table, each table is under its own
-  chapter, and the last line is given every chapter. That `--all`, `--fractions` and `--brief` take
-  effect, including the choice of whole percents.
-- The rest of the report's text: headings, titles, bars and spacing, the lines above each table
-  (including your standard, the count of rulings and the missed planted errors), and the list after
-  "Read again".
-- Writing the sheet as CSV, including `marked_by`, and reading it back.
-- That each possible copy gets its warning, with the right names, and that the warning of no
-  `ceiling` column comes just when it should.
-- That fractions are in their lowest terms, the wording of refusals and the row that they name, and
-  which of 2 and 3 a failure exits with.
+The formula is tested against a count of everything that up to three readers could find among five
+errors. Separate calculations in Python check every line of the report on 40 generated books, and
+the sheet and the rulings on 300.
 
-The formula itself is tested against a count of everything that up to three readers could find among
-five errors. Every line of the built program's report is compared with a separate calculation in
-Python, on 40 generated books, with and without `--all`, `--fractions` and `--brief`. Generated files
-with quotation marks and line breaks in their notes test that no whole row is lost, and just which
-files are refused.
-
-On 300 generated books, the sheet and the refusals of rulings are compared with a plain model in
-Python, and the report with the one for files that the model corrected. Each is tried again with
-its rulings shuffled, and with its sheet given back unedited.
+## Working on the program
+A change has to pass `stet prove --thorough`, and then `stet test --thorough --scripts`. Start
+reading at src/main.stet. The tests in src/scenes/ run the whole command, with a file for each
+topic, and the scripts in test/ run the built program. NOTES.md has the rules that must always hold,
+and the finer ones that this page leaves out.
