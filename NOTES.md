@@ -39,8 +39,8 @@ These are the ones that neither SPEC.md nor README.md gives.
 
 ### Files
 - Files are UTF-8, with a first row that names the columns. Case doesn't matter there, and a space
-  may stand for an underscore. Empty rows are ignored. A file is refused if it has two of a column
-  that's read, or a row that isn't empty and has more or fewer cells than the heading.
+  may stand for an underscore. Other columns and empty rows are ignored. A file is refused if it has
+  two of a column that's read, or a row that isn't empty and has more or fewer cells than the heading.
 - The separator is whichever of a comma, a semicolon, a tab or a bar gives the heading the columns
   that are needed. If several do, it's the one that fits every row. If several fit, and give different
   cells, the file is refused.
